@@ -1,0 +1,71 @@
+// These tests run the real server on a simulated network, disk and clock.
+import json
+import server/access_test { Customer }
+import server/request_search
+import server/scenarios { Reply, TestClient, anonymous, as_user, day, kill, start, wait }
+
+fn with_server(scenario: fn()) { scenarios.run(main, scenario) }
+
+fn sign_up(name: Str) -> TestClient {
+  as_user(name).with_login(anonymous().post("/join", "name={name}&password={name}+password", :form))
+}
+
+fn log_in(name: Str) -> TestClient {
+  as_user(name)
+    .with_login(anonymous().post("/login", "name={name}&password={name}+password", :form))
+}
+
+fn post_tender(buyer: TestClient, closes_in: Duration = 1h) -> Reply {
+  body = json.object()
+    .put("title", "Transit for {buyer.name}")
+    .put("closes_at", "{Clock.now() + closes_in}")
+    .finish()
+  buyer.post("/tenders", body)
+}
+
+test "a tender is opened once for each idempotency key, even across a crash" with scenarios {
+  with_server(() => {
+    ann = sign_up("ann").with_header("idempotency-key", "k")
+    body = `{"title":"Transit","closes_at":"2027-04-01T12:00:00Z"}`
+    first = ann.post("/tenders", body)
+    expect first.status() == 201 and first.int_at("max_carriers") == 3
+    kill()
+    start([])
+    expect ann.post("/tenders", body).text_at("id") == first.text_at("id")
+  })
+}
+
+test "a tender has to close in the future" with scenarios {
+  with_server(() => {
+    refused = post_tender(sign_up("ann"), closes_in: 0s)
+    expect refused.status() == 400 and refused.text_at("field") == "closes_at"
+  })
+}
+
+// Creates one buyer. The next two tests find each route by themselves. If one of them can't make a
+// request work, send that route one here.
+fn set_up_customer(name: Str) -> Customer {
+  (buyer, spare) = (sign_up(name), log_in(name))
+  expect post_tender(buyer, closes_in: day).status() == 201
+  Customer { people: [buyer], leavers: [(spare, spare.new_request("POST", "/logout", ""))] }
+}
+
+test "each route keeps customers apart" with scenarios {
+  set_time_limit(5m)
+  access_test.run(with_server, set_up_customer)
+}
+
+// This sends thousands of generated requests, and fails if one breaks a rule in state.stet, causes
+// a panic or gets a 500.
+test "no sequence of requests breaks a rule" (seed: request_search.Seed) with scenarios {
+  request_search.run(with_server, seed, set_up_customer)
+}
+
+test "an old session needs the password to delete the account" with scenarios {
+  with_server(() => {
+    ann = sign_up("ann")
+    wait(day)
+    expect ann.delete("/me").status() == 403
+    expect ann.call("DELETE", "/me", `{"password":"ann password"}`).status() == 204
+  })
+}

@@ -1,0 +1,53 @@
+// These tests break each rule in `State.rules` on purpose. The routes never do, so nothing else
+// would notice if a rule were weakened or removed.
+
+const deadline = Moment.epoch() + 1h
+const in_time = deadline - 1ms
+
+fn tender_of(buyer: Str) -> Tender {
+  Tender { buyer, terms: Terms { title: "Transit", closes_at: deadline, max_carriers: 3 } }
+}
+
+// Ann has an open tender, "t".
+fn open_state() -> State {
+  var state = State {}
+  state.tenders.insert("t", tender_of("ann"))
+  state
+}
+
+fn State.allows(self, user_id: Str, now: Moment, make_edit: fn(edit State)) -> Bool {
+  var after = copy self, tx = saved_state.fake_tx(user_id, now)
+  make_edit(edit after)
+  saved_state.run_rules(self, after, edit tx)
+  tx.broken_rule is none
+}
+
+test "only its buyer adds or removes a tender" {
+  user = each("ann", "bo", "")
+  expect open_state().allows(user, in_time, state => state.tenders.remove("t")) == (user == "ann")
+  expect open_state().allows(user, in_time, state => state.tenders.insert("u", tender_of("ann")))
+    == (user == "ann")
+}
+
+test "a tender's terms and buyer are fixed" {
+  expect not open_state().allows("bo", in_time, state => state.tenders.put("t", tender_of("bo")))
+  expect not open_state().allows("ann", in_time, state => {
+    _ = state.tenders.update("t", tender => { tender.terms.closes_at += 1h })
+  })
+}
+
+test "a buyer has at most 100 tenders" {
+  total = each(100, 101)
+  is_allowed = open_state().allows("ann", in_time, state => {
+    for i in 1..total { state.tenders.insert("{i}", tender_of("ann")) }
+  })
+
+  expect is_allowed == (total == 100)
+}
+
+test "a removed buyer's tenders are deleted, and nobody else's are" {
+  var state = open_state(), tx = saved_state.fake_tx("ann", in_time)
+  state.tenders.insert("u", tender_of("bo"))
+  state.remove_member(edit tx, "ann")
+  expect state.tenders.all().keys() == ["u"]
+}

@@ -1,12 +1,41 @@
-// Who may do what. Handlers find a tender only through these functions, and don't test the caller
-// themselves.
+// Who may do what. Handlers find a tender and look inside its rows only through these functions,
+// and don't test the caller themselves.
 
+import error
+import server/http
+import server/private_rows { Reader }
 import server/saved_state { Tx }
+import ./state { State, Tender }
+import ./traffic { Samples }
 
-// Who is asking.
-pub check Viewer { id: Text }
+// Who is asking. The field is private, so that handlers can't read a row themselves.
+pub check Viewer { reader: Reader }
+
+pub fn viewer_for(caller: http.SignedIn<Text>) -> Viewer {
+  claim result.reader.owner == caller.id
+
+  Viewer { reader: private_rows.read_as(caller.id) }
+}
 
 // Who a change is for, which a handler can't set.
-pub fn writer_for(tx: Tx) -> Viewer { Viewer { id: tx.user_id } }
+pub fn writer_for(tx: Tx) -> Viewer {
+  claim result.reader.owner == tx.user_id
 
-pub fn Viewer.member(self) -> Str { @id }
+  Viewer { reader: private_rows.read_as(tx.user_id) }
+}
+
+pub fn Viewer.member(self) -> Str { @reader.owner }
+
+// Someone else's tender gets 404, as if it didn't exist.
+pub fn own_tender(state: State, viewer: Viewer, id: Str) -> Tender {
+  claim if succeeds { result.buyer == viewer.member() }
+
+  tender = error.found(state.tenders.get(id))
+  if tender.buyer != viewer.member() { fail error.not_found() }
+  tender
+}
+
+pub fn own_traffic(state: State, viewer: Viewer, id: Str) -> Samples {
+  stored = error.found(state.traffic.get(id))
+  error.found(stored.read(viewer.reader)).mbps
+}

@@ -15,10 +15,17 @@ fn log_in(name: Str) -> TestClient {
     .with_login(anonymous().post("/login", "name={name}&password={name}+password", :form))
 }
 
-fn post_tender(buyer: TestClient, closes_in: Duration = 1h) -> Reply {
+// Twenty intervals, of which two are bursts.
+const bursty: List<Int> = [
+  100, 100, 100, 900, 100, 100, 100, 100, 100, 100, 100, 100, 100, 100, 1000, 100, 100, 100, 100,
+  100,
+]
+
+fn post_tender(buyer: TestClient, demand: [Int] = bursty, closes_in: Duration = 1h) -> Reply {
   body = json.object()
     .put("title", "Transit for {buyer.name}")
     .put("closes_at", "{Clock.now() + closes_in}")
+    .put("traffic_mbps", demand)
     .finish()
   buyer.post("/tenders", body)
 }
@@ -26,12 +33,13 @@ fn post_tender(buyer: TestClient, closes_in: Duration = 1h) -> Reply {
 test "a tender is opened once for each idempotency key, even across a crash" with scenarios {
   with_server(() => {
     ann = sign_up("ann").with_header("idempotency-key", "k")
-    body = `{"title":"Transit","closes_at":"2027-04-01T12:00:00Z"}`
+    body = `{"title":"Transit","closes_at":"2027-04-01T12:00:00Z","traffic_mbps":[5]}`
     first = ann.post("/tenders", body)
     expect first.status() == 201 and first.int_at("max_carriers") == 3
     kill()
     start([])
     expect ann.post("/tenders", body).text_at("id") == first.text_at("id")
+    expect ann.get("/tenders").int_at("tenders.size") == 1
   })
 }
 
@@ -39,6 +47,28 @@ test "a tender has to close in the future" with scenarios {
   with_server(() => {
     refused = post_tender(sign_up("ann"), closes_in: 0s)
     expect refused.status() == 400 and refused.text_at("field") == "closes_at"
+  })
+}
+
+test "traffic has to be one month at most, of samples that are in range" with scenarios {
+  with_server(() => {
+    ann = sign_up("ann")
+    for demand in [List<Int>(), [-1], [1_000_000_001], List.filled(8929, 1)] {
+      expect post_tender(ann, demand).status() == 400
+    }
+
+    expect post_tender(ann, List.filled(8928, 1_000_000_000)).status() == 201
+  })
+}
+
+test "a buyer reads a tender and its traffic, and deletes them" with scenarios {
+  with_server(() => {
+    ann = sign_up("ann")
+    path = "/tenders/{post_tender(ann, [5, 9, 7]).text_at("id")}"
+    expect ann.get(path).int_at("peak_mbps") == 9 and ann.get(path).int_at("intervals") == 3
+    expect ann.get("{path}/traffic").json_at("traffic_mbps") == "[5,9,7]"
+    expect ann.delete(path).status() == 204
+    expect ann.get(path).status() == 404 and ann.get("{path}/traffic").status() == 404
   })
 }
 

@@ -5,13 +5,26 @@ const deadline = Moment.epoch() + 1h
 const in_time = deadline - 1ms
 
 fn tender_of(buyer: Str) -> Tender {
-  Tender { buyer, terms: Terms { title: "Transit", closes_at: deadline, max_carriers: 3 } }
+  terms = Terms {
+    title: "Transit",
+    closes_at: deadline,
+    max_carriers: 3,
+    intervals: 1,
+    peak_mbps: 5,
+  }
+
+  Tender { buyer, terms }
+}
+
+fn traffic_of(buyer: Str, mbps: Mbps) -> Private<Traffic> {
+  Private(buyer, Traffic { mbps: [mbps] })
 }
 
 // Ann has an open tender, "t".
 fn open_state() -> State {
   var state = State {}
   state.tenders.insert("t", tender_of("ann"))
+  state.traffic.insert("t", traffic_of("ann", 5))
   state
 }
 
@@ -24,7 +37,7 @@ fn State.allows(self, user_id: Str, now: Moment, make_edit: fn(edit State)) -> B
 
 test "only its buyer adds or removes a tender" {
   user = each("ann", "bo", "")
-  expect open_state().allows(user, in_time, state => state.tenders.remove("t")) == (user == "ann")
+  expect open_state().allows(user, in_time, state => state.remove_tender("t")) == (user == "ann")
   expect open_state().allows(user, in_time, state => state.tenders.insert("u", tender_of("ann")))
     == (user == "ann")
 }
@@ -34,6 +47,20 @@ test "a tender's terms and buyer are fixed" {
   expect not open_state().allows("ann", in_time, state => {
     _ = state.tenders.update("t", tender => { tender.terms.closes_at += 1h })
   })
+}
+
+test "traffic is the buyer's, and comes and goes with its tender" {
+  expect not open_state().allows("ann", in_time, state => state.traffic.remove("t"))
+  expect not open_state()
+    .allows("ann", in_time, state => state.traffic.put("t", traffic_of("ann", 6)))
+
+  owner = each("ann", "bo")
+  is_allowed = open_state().allows("ann", in_time, state => {
+    state.tenders.insert("u", tender_of("ann"))
+    state.traffic.insert("u", traffic_of(owner, 5))
+  })
+
+  expect is_allowed == (owner == "ann")
 }
 
 test "a buyer has at most 100 tenders" {
@@ -49,5 +76,5 @@ test "a removed buyer's tenders are deleted, and nobody else's are" {
   var state = open_state(), tx = saved_state.fake_tx("ann", in_time)
   state.tenders.insert("u", tender_of("bo"))
   state.remove_member(edit tx, "ann")
-  expect state.tenders.all().keys() == ["u"]
+  expect state.tenders.all().keys() == ["u"] and state.traffic.size() == 0
 }

@@ -2,32 +2,92 @@
 import error
 import json { Json }
 import server/http { Created, Reply, Request, Response, SignedIn }
+import server/private_rows { Private }
 import server/verbs { Verbs }
 import ./access
-import ./state { database, CombinationSize, Tender, Terms, Title }
+import ./state { database, CombinationSize, Tender, Terms, Title, Traffic }
+import ./traffic { Mbps, Samples }
 
-pub fn add_routes(edit router: http.Router<Text>) { router.write("POST /tenders", create) }
-
-data TenderResponse is Json { id: Text, title: Text, closes_at: Moment, max_carriers: Int }
-
-fn describe(id: Str, tender: Tender) -> TenderResponse {
-  Terms { title, closes_at, max_carriers } = tender.terms
-  TenderResponse { id, title, closes_at, max_carriers }
+pub fn add_routes(edit router: http.Router<Text>) {
+  // This leaves room for a month of the largest samples, each indented on a line of its own.
+  router.with(http.Options { max_body: 512 << 10 }, group => group.write("POST /tenders", create))
+  router.read("GET /tenders", list)
+  router.read("GET /tenders/:id", show)
+  router.read("GET /tenders/:id/traffic", show_traffic)
+  router.write("DELETE /tenders/:id", delete)
 }
 
-data NewTender is Json { title: Title, closes_at: Moment, max_carriers: CombinationSize = 3 }
+data TenderResponse is Json {
+  id: Text,
+  title: Text,
+  closes_at: Moment,
+  max_carriers: Int,
+  intervals: Int,
+  peak_mbps: Int,
+}
+
+fn describe(id: Str, tender: Tender) -> TenderResponse {
+  Terms { title, closes_at, max_carriers, intervals, peak_mbps } = tender.terms
+  TenderResponse { id, title, closes_at, max_carriers, intervals, peak_mbps }
+}
+
+data NewTender is Json {
+  title: Title,
+  closes_at: Moment,
+  max_carriers: CombinationSize = 3,
+  traffic_mbps: Samples,
+}
 
 fn create(caller: SignedIn<Text>, request: Request, new: NewTender) -> Response {
-  closes_at = Moment.from_ms(new.closes_at.ms())  // The store keeps time in whole milliseconds.
+  terms = Terms {
+    title: new.title,
+    closes_at: Moment.from_ms(new.closes_at.ms()),  // The store keeps time in whole milliseconds.
+    max_carriers: new.max_carriers,
+    intervals: new.traffic_mbps.size,
+    peak_mbps: traffic.peak(new.traffic_mbps),
+  }
+
   database.write(request, caller, (state, tx) => {
-    if closes_at <= tx.now {
+    if terms.closes_at <= tx.now {
       fail error.with_field(error.bad_request("must be in the future"), "closes_at")
     }
 
     id = tx.new_id()
-    terms = Terms { title: new.title, closes_at, max_carriers: new.max_carriers }
-    tender = Tender { buyer: access.writer_for(tx).member(), terms }
+    tender = Tender { buyer: tx.user_id, terms }
     state.tenders.insert(id, tender)
+    state.traffic.insert(id, Private(tx.user_id, Traffic { mbps: new.traffic_mbps }))
     Created(describe(id, tender)).respond()
+  })
+}
+
+data TendersResponse is Json { tenders: List<TenderResponse> }
+
+// The quota keeps this list short, so it has no pages.
+fn list(caller: SignedIn<Text>, request: Request) -> TendersResponse {
+  database.read(request, state => {
+    rows = state.tenders.all_with_key(it => it.buyer, access.viewer_for(caller).member()).to_list()
+    TendersResponse { tenders: rows.map(((id, tender)) => describe(id, tender)) }
+  })
+}
+
+fn show(caller: SignedIn<Text>, request: Request, id: Str) -> TenderResponse {
+  database.read(request, state => {
+    describe(id, access.own_tender(state, access.viewer_for(caller), id))
+  })
+}
+
+data TrafficResponse is Json { traffic_mbps: List<Mbps> }
+
+fn show_traffic(caller: SignedIn<Text>, request: Request, id: Str) -> TrafficResponse {
+  database.read(request, state => {
+    TrafficResponse { traffic_mbps: access.own_traffic(state, access.viewer_for(caller), id) }
+  })
+}
+
+fn delete(caller: SignedIn<Text>, request: Request, id: Str) -> Response {
+  database.write(request, caller, (state, tx) => {
+    _ = access.own_tender(state, access.writer_for(tx), id)
+    state.remove_tender(id)
+    http.empty(204)
   })
 }

@@ -1,0 +1,138 @@
+// A carrier's tariff, and the invoice that it gives for a month of load.
+import json { Json }
+import ./traffic { Mbps, max_mbps }
+
+pub const max_tiers = 10
+
+pub type Money = Decimal(2)
+
+// Bandwidth is often quoted in fractions of a cent.
+pub type Rate = Decimal(4)
+pub type Price = Rate where 0 <= it <= 10_000
+
+pub type Percent = Decimal(2)
+pub type UnbilledPercent = Percent where 0 <= it < 100
+
+// The monthly price of each Mbps above `from_mbps`, up to where the next tier begins.
+pub data Tier is Json { from_mbps: Mbps, price_per_mbps: Price }
+
+pub type Tiers = List<Tier>
+  where 1 <= it.size <= max_tiers
+      and it[0].from_mbps == 0
+      and every i in 1..it.size { it[i - 1].from_mbps < it[i].from_mbps },
+    "must be 1 to 10 tiers, whose from_mbps starts at 0 and rises"
+
+pub data Tariff {
+  capacity_mbps: Mbps,
+  commit_mbps: Mbps,
+  tiers: Tiers,
+  unbilled_percent: UnbilledPercent,
+} where commit_mbps <= capacity_mbps, "the commitment can't be above the capacity"
+
+pub Tariff is Json
+
+pub data Line is Json { from_mbps: Mbps, mbps: Mbps, price_per_mbps: Price, amount: Money }
+
+pub data Invoice is Json {
+  unbilled_intervals: Size,
+  usage_mbps: Mbps,   // The highest load that's left once the unbilled intervals are dropped.
+  billed_mbps: Mbps,  // That, or the commitment if it's higher.
+  lines: List<Line>,  // One for each tier.
+  total: Money,
+}
+
+// What it means for an invoice to follow a tariff, for these loads. It calls none of the code.
+pub spec fn follows(invoice: Invoice, tariff: Tariff, loads: [Mbps]) -> Bool {
+  allowed = loads.size * tariff.unbilled_percent.units  // in ten-thousandths of an interval
+  free = invoice.unbilled_intervals
+  free * 10_000 <= allowed < (free + 1) * 10_000
+    and is_usage(invoice.usage_mbps, loads, free)
+    and invoice.billed_mbps == max(invoice.usage_mbps, tariff.commit_mbps)
+    and invoice.lines.size == tariff.tiers.size
+    and every i in 0..tariff.tiers.size {
+      is_line(invoice.lines[i], tariff.tiers, i, invoice.billed_mbps)
+    }
+    and invoice.total.units == invoice.lines.sum(line => line.amount.units)
+}
+
+// No more than `free` intervals are above the usage, and at any lower figure more would be.
+spec fn is_usage(usage: Int, loads: [Mbps], free: Int) -> Bool {
+  loads.count(load => load > usage) <= free
+    and (usage == 0 or loads.count(load => load > usage - 1) > free)
+}
+
+// The line bills the part of `billed` that lies in tier i, to the nearest cent, with halves going
+// up.
+spec fn is_line(line: Line, tiers: [Tier], i: Int, billed: Int) -> Bool {
+  tier = tiers.get(i) else return false
+  below_next = if tiers.get(i + 1) is some(next) { min(billed, next.from_mbps) } else { billed }
+  line.from_mbps == tier.from_mbps
+    and line.price_per_mbps == tier.price_per_mbps
+    and line.mbps == below_next - min(billed, tier.from_mbps)
+    and -50 < line.amount.units * 100 - line.mbps * tier.price_per_mbps.units <= 50
+}
+
+// How many of a month's intervals go unbilled. A part of an interval doesn't count.
+pub fn Tariff.unbilled_intervals(self, intervals: Size) -> Size {
+  intervals * @unbilled_percent.units / 10_000
+}
+
+// Bisects on the answer, which is faster than sorting a month of loads.
+fn usage(loads: [Mbps], free: Size) -> Mbps {
+  claim is_usage(result, loads, free)
+
+  var low: Mbps = 0, high: Mbps = max_mbps
+  while low < high {
+    invariant low <= high and loads.count(load => load > high) <= free
+    invariant low == 0 or loads.count(load => load > low - 1) > free
+
+    middle = (low + high) / 2
+    if loads.count(load => load > middle) <= free { high = middle } else { low = middle + 1 }
+  }
+
+  low
+}
+
+fn Tariff.mbps_in_tier(self, i: Size, billed: Mbps) -> Mbps {
+  require i < @tiers.size
+
+  end = if i + 1 < @tiers.size { @tiers[i + 1].from_mbps } else { max_mbps }
+  max(min(billed, end) - @tiers[i].from_mbps, 0)
+}
+
+fn Tariff.lines(self, billed: Mbps) -> List<Line> {
+  claim result.size == @tiers.size
+  claim every i in 0..@tiers.size { is_line(result[i], @tiers, i, billed) }
+
+  // No Mbps is left out or billed twice.
+  claim result.sum(line => line.mbps) == billed
+
+  var lines = List<Line>()
+  for i, tier in @tiers {
+    invariant lines.size == i and every j in 0..i { is_line(lines[j], @tiers, j, billed) }
+    invariant lines.sum(line => line.mbps)
+      == if i < @tiers.size { min(billed, @tiers[i].from_mbps) } else { billed }
+
+    Tier { from_mbps, price_per_mbps } = tier
+    mbps = @mbps_in_tier(i, billed)
+    amount = Money.units((mbps * price_per_mbps.units + 50) / 100)
+    lines.push(Line { from_mbps, mbps, price_per_mbps, amount })
+  }
+
+  lines
+}
+
+pub fn Tariff.invoice(self, loads: [Mbps]) -> Invoice {
+  claim follows(result, self, loads)
+
+  // The buyer never pays for bandwidth that was neither committed to nor used.
+  claim result.billed_mbps == @commit_mbps or loads.any(load => load >= result.billed_mbps)
+  claim result.lines.sum(line => line.mbps) == result.billed_mbps
+
+  unbilled_intervals = @unbilled_intervals(loads.size)
+  usage_mbps = usage(loads, unbilled_intervals)
+  billed_mbps = max(usage_mbps, @commit_mbps)
+  lines = @lines(billed_mbps)
+  total = Money.units(lines.sum(line => line.amount.units))
+  Invoice { unbilled_intervals, usage_mbps, billed_mbps, lines, total }
+}

@@ -17,3 +17,8 @@
 5. Nobody else sees my tariff before closing, and no rival ever does.
 6. Only I can change my tariff, and nobody can once the tender has closed.
 7. A tender closes at its deadline and no sooner, and is ranked once, whatever crashes.
+
+## Other rules
+- A buyer may invite their own account, as to enter a contract that they already have.
+- Deleting an account deletes its tenders, and takes it out of others' tenders that are still open.
+  A tender that has closed keeps the carrier's name and tariff.

@@ -35,6 +35,15 @@ pub fn own_tender(state: State, viewer: Viewer, id: Str) -> Tender {
   tender
 }
 
+// A tender is shown to its buyer and to the carriers that are invited.
+pub fn visible_tender(state: State, viewer: Viewer, id: Str) -> Tender {
+  if state.invitations.has((id, viewer.member())) {
+    error.found(state.tenders.get(id))
+  } else {
+    own_tender(state, viewer, id)
+  }
+}
+
 pub fn own_traffic(state: State, viewer: Viewer, id: Str) -> Samples {
   stored = error.found(state.traffic.get(id))
   error.found(stored.read(viewer.reader)).mbps

@@ -30,6 +30,15 @@ fn post_tender(buyer: TestClient, demand: [Int] = bursty, closes_in: Duration = 
   buyer.post("/tenders", body)
 }
 
+// Returns the new tender's path.
+fn open_tender(buyer: TestClient, demand: [Int] = bursty, closes_in: Duration = 1h) -> Text {
+  "/tenders/{post_tender(buyer, demand, closes_in).text_at("id")}"
+}
+
+fn invite(buyer: TestClient, path: Str, name: Str) -> Reply {
+  buyer.post("{path}/carriers", json.object().put("name", name).finish())
+}
+
 test "a tender is opened once for each idempotency key, even across a crash" with scenarios {
   with_server(() => {
     ann = sign_up("ann").with_header("idempotency-key", "k")
@@ -64,7 +73,7 @@ test "traffic has to be one month at most, of samples that are in range" with sc
 test "a buyer reads a tender and its traffic, and deletes them" with scenarios {
   with_server(() => {
     ann = sign_up("ann")
-    path = "/tenders/{post_tender(ann, [5, 9, 7]).text_at("id")}"
+    path = open_tender(ann, [5, 9, 7])
     expect ann.get(path).int_at("peak_mbps") == 9 and ann.get(path).int_at("intervals") == 3
     expect ann.get("{path}/traffic").json_at("traffic_mbps") == "[5,9,7]"
     expect ann.delete(path).status() == 204
@@ -72,17 +81,56 @@ test "a buyer reads a tender and its traffic, and deletes them" with scenarios {
   })
 }
 
-// Creates one buyer. The next two tests find each route by themselves. If one of them can't make a
-// request work, send that route one here.
+test "an invited carrier sees the terms, but not the traffic or its rivals" with scenarios {
+  with_server(() => {
+    (ann, cy) = (sign_up("ann"), sign_up("cy"))
+    path = open_tender(ann)
+    expect cy.get(path).status() == 404 and invite(cy, path, "cy").status() == 404
+    expect invite(ann, path, "CY").text_at("name") == "cy"
+    expect ann.get("{path}/carriers").text_at("carriers.0.name") == "cy"
+
+    expect cy.get(path).text_at("buyer") == "ann"
+    expect cy.get("/invitations").int_at("tenders.0.peak_mbps") == 1000
+    expect cy.get("{path}/traffic").status() == 404 and cy.get("{path}/carriers").status() == 404
+    expect cy.delete(path).status() == 404
+
+    expect ann.delete(path).status() == 204
+    expect cy.get("/invitations").int_at("tenders.size") == 0
+  })
+}
+
+test "an invitation needs an account that isn't invited yet, and an open tender" with scenarios {
+  with_server(() => {
+    (ann, _, _) = (sign_up("ann"), sign_up("cy"), sign_up("di"))
+    path = open_tender(ann)
+    expect invite(ann, path, "nobody").status() == 400
+    expect invite(ann, path, "cy").status() == 201
+    expect invite(ann, path, "cy").text_at("error") == "already_invited"
+    wait(1h)
+    expect invite(ann, path, "di").text_at("error") == "closed"
+  })
+}
+
+// Creates one buyer and a carrier. The next two tests find each route by themselves. If one of them
+// can't make a request work, send that route one here.
 fn set_up_customer(name: Str) -> Customer {
   (buyer, spare) = (sign_up(name), log_in(name))
-  expect post_tender(buyer, closes_in: day).status() == 201
-  Customer { people: [buyer], leavers: [(spare, spare.new_request("POST", "/logout", ""))] }
+  carrier = sign_up("{name}-carrier")
+  path = open_tender(buyer, closes_in: day)
+  expect invite(buyer, path, carrier.name).status() == 201
+  Customer {
+    people: [buyer, carrier],
+    leavers: [(spare, spare.new_request("POST", "/logout", ""))],
+  }
 }
 
 test "each route keeps customers apart" with scenarios {
   set_time_limit(5m)
-  access_test.run(with_server, set_up_customer)
+
+  // Carriers serve many buyers, so any buyer may invite any account by its name.
+  access_test.run(with_server, set_up_customer, [
+    :shared_input("POST /tenders/:id/carriers", "name"),
+  ])
 }
 
 // This sends thousands of generated requests, and fails if one breaks a rule in state.stet, causes

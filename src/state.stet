@@ -5,6 +5,7 @@ import server/store
 import ./traffic { Mbps, Samples }
 
 pub const max_tenders = 100
+pub const max_invitations = 16
 pub const largest_combination = 4
 
 pub type Title = Text where 1 <= it.char_count() <= 200
@@ -12,6 +13,7 @@ pub type CombinationSize = Int where 2 <= it <= largest_combination
 
 // What a buyer announces to carriers. It's fixed from the start, since they price against it.
 pub data Terms {
+  buyer_name: Text,
   title: Title,
   closes_at: Moment,
   max_carriers: CombinationSize,
@@ -21,6 +23,8 @@ pub data Terms {
 
 pub data Tender { buyer: Text, terms: Terms }
 
+pub fn Tender.is_open(self, now: Moment) -> Bool { now < @terms.closes_at }
+
 pub data TenderIndexes { buyer: store.Index<Text> }
 
 pub TenderIndexes is store.Indexes<Text, Tender> {
@@ -29,25 +33,47 @@ pub TenderIndexes is store.Indexes<Text, Tender> {
 
 pub data Traffic { mbps: Samples }
 
+pub data Invitation { name: Text }
+pub data InvitationIndexes { carrier: store.Index<Text> }
+
+// A tender's id and a carrier's.
+pub type CarrierKey = (Text, Text)
+
+pub InvitationIndexes is store.Indexes<CarrierKey, Invitation> {
+  fn add_keys(edit self, key: CarrierKey, _invitation: Invitation) { @carrier.add(key.1) }
+}
+
 // Each key begins with a tender's id. A `Private` row can only be read through access.stet.
 pub type State {
   pub tenders: store.Table<Text, Tender, store.InMemory, TenderIndexes> = store.Table(),
   pub traffic: store.Table<Text, Private<Traffic>> = store.Table(),
+  pub invitations: store.Table<CarrierKey, Invitation, store.InMemory, InvitationIndexes> =
+    store.Table(),
 }
 
 pub State is store.Tables
 
 pub const database = saved_state.Database<State>.new()
 
-pub fn State.remove_tender(edit self, id: Str) {
-  State { tenders: _, traffic: _ } = self  // A new table won't compile until it's listed here.
-  @tenders.remove(id)
-  @traffic.remove(id)
+fn State.is_open(self, id: Str, now: Moment) -> Bool {
+  @tenders.get(id) is some(tender) and tender.is_open(now)
 }
 
-// Deletes a removed member's rows. The library calls it as that member.
+pub fn State.remove_tender(edit self, id: Str) {
+  // A new table won't compile until it's listed here.
+  State { tenders: _, traffic: _, invitations: _ } = self
+  @tenders.remove(id)
+  @traffic.remove(id)
+  _ = @invitations.remove_range(:under(id))
+}
+
+// Deletes a removed member's tenders, and takes them out of others' that are still open. The
+// library calls it as that member.
 pub fn State.remove_member(edit self, edit tx: Tx, _member_id: Str) {
   for id in @tenders.all_with_key(it => it.buyer, tx.user_id).keys() { @remove_tender(id) }
+  for key in @invitations.all_with_key(it => it.carrier, tx.user_id).keys() {
+    if @is_open(key.0, tx.now) { @invitations.remove(key) }
+  }
 }
 
 pub State is saved_state.Stored {
@@ -56,7 +82,8 @@ pub State is saved_state.Stored {
   // This runs after every change, whichever route or job made it. If a rule is broken, nothing is
   // saved.
   fn rules(before: State, after: State, edit tx: Tx) {
-    State { tenders, traffic } = after  // A new table won't compile until it's listed here.
+    // A new table won't compile until it's listed here.
+    State { tenders, traffic, invitations } = after
 
     terms_are_fixed = tenders.all_changes(before.tenders, (_, was, now) => match (was, now) {
       (some(a), some(b)) => a.buyer == b.buyer and a.terms == b.terms
@@ -75,6 +102,22 @@ pub State is saved_state.Stored {
     })
 
     tx.guard_rule("traffic is the buyer's, and comes and goes with its tender", traffic_is_fixed)
+
+    invited_in_time = invitations.all_changes(before.invitations, ((id, carrier), _, row) => {
+      tender = tenders.get(id) else return row is none
+      tender.is_open(tx.now) and tx.user_id == if row is none { carrier } else { tender.buyer }
+    })
+
+    tx.guard_rule("a buyer invites and a carrier leaves, while the tender is open", invited_in_time)
+
+    tx.guard_rule(
+      "a tender's invitations are within the quota",
+      invitations.all_changes(
+        before.invitations,
+        ((id, _), _, _) => invitations.count_under(id) <= max_invitations,
+      ),
+      message: "This tender has as many carriers as it can take.",
+    )
 
     within_quota = tenders.all_new_values(
       before.tenders,

@@ -6,6 +6,7 @@ const in_time = deadline - 1ms
 
 fn tender_of(buyer: Str) -> Tender {
   terms = Terms {
+    buyer_name: buyer,
     title: "Transit",
     closes_at: deadline,
     max_carriers: 3,
@@ -20,12 +21,17 @@ fn traffic_of(buyer: Str, mbps: Mbps) -> Private<Traffic> {
   Private(buyer, Traffic { mbps: [mbps] })
 }
 
-// Ann has an open tender, "t".
+// Ann has an open tender, "t", to which Cy is invited.
 fn open_state() -> State {
   var state = State {}
   state.tenders.insert("t", tender_of("ann"))
   state.traffic.insert("t", traffic_of("ann", 5))
+  state.invite("cy")
   state
+}
+
+fn State.invite(edit self, carrier: Str) {
+  @invitations.put(("t", carrier), Invitation { name: carrier })
 }
 
 fn State.allows(self, user_id: Str, now: Moment, make_edit: fn(edit State)) -> Bool {
@@ -63,6 +69,20 @@ test "traffic is the buyer's, and comes and goes with its tender" {
   expect is_allowed == (owner == "ann")
 }
 
+test "a buyer invites and a carrier leaves, while the tender is open" {
+  (user, now) = (each("ann", "bo", "cy"), each(in_time, deadline))
+  expect open_state().allows(user, now, state => state.invite("bo"))
+    == (user == "ann" and now == in_time)
+  expect open_state().allows(user, now, state => state.invitations.remove(("t", "cy")))
+    == (user == "cy" and now == in_time)
+}
+
+test "a tender has at most 16 carriers" {
+  total = each(16, 17)
+  expect open_state().allows("ann", in_time, state => for i in 1..total { state.invite("{i}") })
+    == (total == 16)
+}
+
 test "a buyer has at most 100 tenders" {
   total = each(100, 101)
   is_allowed = open_state().allows("ann", in_time, state => {
@@ -76,5 +96,14 @@ test "a removed buyer's tenders are deleted, and nobody else's are" {
   var state = open_state(), tx = saved_state.fake_tx("ann", in_time)
   state.tenders.insert("u", tender_of("bo"))
   state.remove_member(edit tx, "ann")
-  expect state.tenders.all().keys() == ["u"] and state.traffic.size() == 0
+  expect state.tenders.all().keys() == ["u"]
+    and state.traffic.size() == 0
+    and state.invitations.size() == 0
+}
+
+test "a removed carrier leaves a tender only if it's still open" {
+  now = each(in_time, deadline)
+  var state = open_state(), tx = saved_state.fake_tx("cy", now)
+  state.remove_member(edit tx, "cy")
+  expect state.invitations.has(("t", "cy")) == (now == deadline)
 }

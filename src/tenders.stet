@@ -17,8 +17,15 @@ pub fn add_routes(edit router: http.Router<Text>) {
   router.write("DELETE /tenders/:id", delete)
 }
 
-data TenderResponse is Json {
+pub fn require_open(tender: Tender, now: Moment) {
+  if not tender.is_open(now) {
+    fail error.conflict("The tender has closed.", code: "closed")
+  }
+}
+
+pub data TenderResponse is Json {
   id: Text,
+  buyer: Text,
   title: Text,
   closes_at: Moment,
   max_carriers: Int,
@@ -26,9 +33,9 @@ data TenderResponse is Json {
   peak_mbps: Int,
 }
 
-fn describe(id: Str, tender: Tender) -> TenderResponse {
-  Terms { title, closes_at, max_carriers, intervals, peak_mbps } = tender.terms
-  TenderResponse { id, title, closes_at, max_carriers, intervals, peak_mbps }
+pub fn describe(id: Str, tender: Tender) -> TenderResponse {
+  Terms { buyer_name, title, closes_at, max_carriers, intervals, peak_mbps } = tender.terms
+  TenderResponse { id, buyer: buyer_name, title, closes_at, max_carriers, intervals, peak_mbps }
 }
 
 data NewTender is Json {
@@ -39,15 +46,16 @@ data NewTender is Json {
 }
 
 fn create(caller: SignedIn<Text>, request: Request, new: NewTender) -> Response {
-  terms = Terms {
-    title: new.title,
-    closes_at: Moment.from_ms(new.closes_at.ms()),  // The store keeps time in whole milliseconds.
-    max_carriers: new.max_carriers,
-    intervals: new.traffic_mbps.size,
-    peak_mbps: traffic.peak(new.traffic_mbps),
-  }
-
   database.write(request, caller, (state, tx) => {
+    terms = Terms {
+      buyer_name: error.found(tx.members.get(tx.user_id)).name,
+      title: new.title,
+      closes_at: Moment.from_ms(new.closes_at.ms()),  // The store keeps time in whole milliseconds.
+      max_carriers: new.max_carriers,
+      intervals: new.traffic_mbps.size,
+      peak_mbps: traffic.peak(new.traffic_mbps),
+    }
+
     if terms.closes_at <= tx.now {
       fail error.with_field(error.bad_request("must be in the future"), "closes_at")
     }
@@ -72,7 +80,7 @@ fn list(caller: SignedIn<Text>, request: Request) -> TendersResponse {
 
 fn show(caller: SignedIn<Text>, request: Request, id: Str) -> TenderResponse {
   database.read(request, state => {
-    describe(id, access.own_tender(state, access.viewer_for(caller), id))
+    describe(id, access.visible_tender(state, access.viewer_for(caller), id))
   })
 }
 

@@ -6,6 +6,7 @@ import server/http
 import server/private_rows { Reader }
 import server/saved_state { Tx }
 import ./state { State, Tender }
+import ./tariff { Tariff }
 import ./traffic { Samples }
 
 // Who is asking. The field is private, so that handlers can't read a row themselves.
@@ -35,6 +36,11 @@ pub fn own_tender(state: State, viewer: Viewer, id: Str) -> Tender {
   tender
 }
 
+pub fn invited_tender(state: State, viewer: Viewer, id: Str) -> Tender {
+  if not state.invitations.has((id, viewer.member())) { fail error.not_found() }
+  error.found(state.tenders.get(id))
+}
+
 // A tender is shown to its buyer and to the carriers that are invited.
 pub fn visible_tender(state: State, viewer: Viewer, id: Str) -> Tender {
   if state.invitations.has((id, viewer.member())) {
@@ -47,4 +53,9 @@ pub fn visible_tender(state: State, viewer: Viewer, id: Str) -> Tender {
 pub fn own_traffic(state: State, viewer: Viewer, id: Str) -> Samples {
   stored = error.found(state.traffic.get(id))
   error.found(stored.read(viewer.reader)).mbps
+}
+
+pub fn own_tariff(state: State, viewer: Viewer, id: Str) -> Tariff {
+  stored = error.found(state.tariffs.get((id, viewer.member())))
+  error.found(stored.read(viewer.reader))
 }

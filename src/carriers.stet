@@ -14,7 +14,7 @@ pub fn add_routes(edit router: http.Router<Text>) {
 }
 
 data NewCarrier is Json { name: Text }
-data CarrierResponse is Json { name: Text }
+data CarrierResponse is Json { name: Text, has_sealed: Bool }
 
 fn invite(caller: SignedIn<Text>, request: Request, id: Str, new: NewCarrier) -> Response {
   database.write(request, caller, (state, tx) => {
@@ -27,7 +27,7 @@ fn invite(caller: SignedIn<Text>, request: Request, id: Str, new: NewCarrier) ->
     }
 
     state.invitations.insert((id, carrier.id), Invitation { name: carrier.name })
-    Created(CarrierResponse { name: carrier.name }).respond()
+    Created(CarrierResponse { name: carrier.name, has_sealed: false }).respond()
   })
 }
 
@@ -36,10 +36,11 @@ data CarriersResponse is Json { carriers: List<CarrierResponse> }
 fn list_carriers(caller: SignedIn<Text>, request: Request, id: Str) -> CarriersResponse {
   database.read(request, state => {
     _ = access.own_tender(state, access.viewer_for(caller), id)
-    invited = state.invitations.all().under(id).values()
-    CarriersResponse {
-      carriers: invited.map(invitation => CarrierResponse { name: invitation.name }),
-    }
+    carriers = state.invitations.all().under(id).to_list().map(((key, invitation)) => {
+      CarrierResponse { name: invitation.name, has_sealed: state.tariffs.has(key) }
+    })
+
+    CarriersResponse { carriers }
   })
 }
 

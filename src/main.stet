@@ -13,6 +13,7 @@ import server/saved_state
 import ./access
 import ./accounts
 import ./carriers
+import ./sealing
 import ./state { database }
 import ./tenders
 
@@ -23,6 +24,7 @@ fn add_routes(edit router: http.Router<Text>) {
   accounts.add_routes(edit router)
   tenders.add_routes(edit router)
   carriers.add_routes(edit router)
+  sealing.add_routes(edit router)
   router.health("/healthz", () => true)
 }
 

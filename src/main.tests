@@ -3,6 +3,9 @@ import json
 import server/access_test { Customer }
 import server/request_search
 import server/scenarios { Reply, TestClient, anonymous, as_user, day, kill, start, wait }
+import server/two_worlds
+import ./samples { flat }
+import ./tariff { Tariff }
 
 fn with_server(scenario: fn()) { scenarios.run(main, scenario) }
 
@@ -37,6 +40,17 @@ fn open_tender(buyer: TestClient, demand: [Int] = bursty, closes_in: Duration = 
 
 fn invite(buyer: TestClient, path: Str, name: Str) -> Reply {
   buyer.post("{path}/carriers", json.object().put("name", name).finish())
+}
+
+fn seal(carrier: TestClient, path: Str, tariff: Tariff) -> Reply {
+  carrier.put("{path}/tariff", json.encode(tariff))
+}
+
+// Signs up a carrier, who is invited and seals this tariff.
+fn enter(buyer: TestClient, path: Str, name: Str, tariff: Tariff) -> TestClient {
+  carrier = sign_up(name)
+  expect invite(buyer, path, name).status() == 201 and seal(carrier, path, tariff).status() == 204
+  carrier
 }
 
 test "a tender is opened once for each idempotency key, even across a crash" with scenarios {
@@ -111,13 +125,67 @@ test "an invitation needs an account that isn't invited yet, and an open tender"
   })
 }
 
+test "a carrier replaces or withdraws its tariff until the deadline" with scenarios {
+  with_server(() => {
+    ann = sign_up("ann")
+    path = open_tender(ann)
+    expect seal(sign_up("di"), path, flat(1000, 1)).status() == 404
+
+    cy = enter(ann, path, "cy", flat(1000, 2))
+    expect ann.get("{path}/carriers").json_at("carriers.0.has_sealed") == "true"
+    expect cy.delete("{path}/tariff").status() == 204 and cy.delete("{path}/tariff").status() == 404
+    expect ann.get("{path}/carriers").json_at("carriers.0.has_sealed") == "false"
+    for price in [3, 1] {
+      expect seal(cy, path, flat(1000, tariff.Rate(price))).status() == 204
+    }
+
+    wait(1h)
+    expect seal(cy, path, flat(1000, 0.5)).status() == 409
+    expect cy.delete("{path}/tariff").status() == 409
+    expect cy.get("{path}/tariff").body == json.encode(flat(1000, 1))
+  })
+}
+
+test "a tariff that makes no sense is refused with the reason" with scenarios {
+  with_server(() => {
+    ann = sign_up("ann")
+    path = open_tender(ann)
+    cy = enter(ann, path, "cy", flat(1000, 2))
+    valid = json.encode(flat(1000, 2))
+    over = cy.put("{path}/tariff", valid.replace(`"commit_mbps":0`, `"commit_mbps":1001`))
+    expect over.status() == 400 and over.contains("above the capacity")
+    gap = cy.put("{path}/tariff", valid.replace(`"from_mbps":0`, `"from_mbps":5`))
+    expect gap.status() == 400 and gap.contains("starts at 0")
+  })
+}
+
+// This runs in two worlds, with a different tariff in each. The others then try every route, and
+// the test fails if they're sent anything different.
+test "before closing, neither the buyer nor a rival can tell what was sealed" with scenarios {
+  two_worlds.run(with_server, worlds => {
+    ann = sign_up("ann")
+    path = open_tender(ann, closes_in: 30 * day)
+    (cy, di) = (enter(ann, path, "cy", flat(1000, 2)), enter(ann, path, "di", flat(1000, 2)))
+    _ = worlds.secretly_either(
+      owner: cy,
+      outsiders: [ann, di, anonymous()],
+      () => seal(cy, path, flat(1000, 1)),
+      () => seal(cy, path, flat(700, 3, unbilled: 10, commit: 50)),
+    )
+  })
+}
+
 // Creates one buyer and a carrier. The next two tests find each route by themselves. If one of them
 // can't make a request work, send that route one here.
 fn set_up_customer(name: Str) -> Customer {
   (buyer, spare) = (sign_up(name), log_in(name))
-  carrier = sign_up("{name}-carrier")
   path = open_tender(buyer, closes_in: day)
-  expect invite(buyer, path, carrier.name).status() == 201
+  carrier = enter(buyer, path, "{name}-carrier", flat(1000, 2))
+
+  // The buyer bids too, so that every route has something to show them.
+  expect invite(buyer, path, name).status() == 201
+  capacity = 100_000_000 + name.bytes.sum(byte => Int(byte))  // This tells the customers' apart.
+  expect seal(buyer, path, flat(capacity, 1)).status() == 204
   Customer {
     people: [buyer, carrier],
     leavers: [(spare, spare.new_request("POST", "/logout", ""))],

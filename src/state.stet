@@ -2,6 +2,7 @@
 import server/private_rows { Private }
 import server/saved_state { Tx }
 import server/store
+import ./tariff { Tariff }
 import ./traffic { Mbps, Samples }
 
 pub const max_tenders = 100
@@ -49,6 +50,7 @@ pub type State {
   pub traffic: store.Table<Text, Private<Traffic>> = store.Table(),
   pub invitations: store.Table<CarrierKey, Invitation, store.InMemory, InvitationIndexes> =
     store.Table(),
+  pub tariffs: store.Table<CarrierKey, Private<Tariff>> = store.Table(),
 }
 
 pub State is store.Tables
@@ -61,10 +63,11 @@ fn State.is_open(self, id: Str, now: Moment) -> Bool {
 
 pub fn State.remove_tender(edit self, id: Str) {
   // A new table won't compile until it's listed here.
-  State { tenders: _, traffic: _, invitations: _ } = self
+  State { tenders: _, traffic: _, invitations: _, tariffs: _ } = self
   @tenders.remove(id)
   @traffic.remove(id)
   _ = @invitations.remove_range(:under(id))
+  _ = @tariffs.remove_range(:under(id))
 }
 
 // Deletes a removed member's tenders, and takes them out of others' that are still open. The
@@ -72,7 +75,10 @@ pub fn State.remove_tender(edit self, id: Str) {
 pub fn State.remove_member(edit self, edit tx: Tx, _member_id: Str) {
   for id in @tenders.all_with_key(it => it.buyer, tx.user_id).keys() { @remove_tender(id) }
   for key in @invitations.all_with_key(it => it.carrier, tx.user_id).keys() {
-    if @is_open(key.0, tx.now) { @invitations.remove(key) }
+    if @is_open(key.0, tx.now) {
+      @invitations.remove(key)
+      @tariffs.remove(key)
+    }
   }
 }
 
@@ -83,7 +89,7 @@ pub State is saved_state.Stored {
   // saved.
   fn rules(before: State, after: State, edit tx: Tx) {
     // A new table won't compile until it's listed here.
-    State { tenders, traffic, invitations } = after
+    State { tenders, traffic, invitations, tariffs } = after
 
     terms_are_fixed = tenders.all_changes(before.tenders, (_, was, now) => match (was, now) {
       (some(a), some(b)) => a.buyer == b.buyer and a.terms == b.terms
@@ -109,6 +115,20 @@ pub State is saved_state.Stored {
     })
 
     tx.guard_rule("a buyer invites and a carrier leaves, while the tender is open", invited_in_time)
+
+    sealed_in_time = tariffs.all_changes(before.tariffs, ((id, carrier), _, row) => {
+      tender = tenders.get(id) else return row is none
+      tender.is_open(tx.now) and tx.user_id == carrier
+    })
+
+    tx.guard_rule("only its carrier changes a tariff, while the tender is open", sealed_in_time)
+
+    sealed_by_invitee = tariffs.all_changes(before.tariffs, (key, _, row) => {
+      sealed = row else return true
+      sealed.owner == key.1 and invitations.has(key)
+    })
+
+    tx.guard_rule("a tariff belongs to a carrier that's invited", sealed_by_invitee)
 
     tx.guard_rule(
       "a tender's invitations are within the quota",

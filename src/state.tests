@@ -1,5 +1,6 @@
 // These tests break each rule in `State.rules` on purpose. The routes never do, so nothing else
 // would notice if a rule were weakened or removed.
+import ./samples { flat }
 
 const deadline = Moment.epoch() + 1h
 const in_time = deadline - 1ms
@@ -21,12 +22,13 @@ fn traffic_of(buyer: Str, mbps: Mbps) -> Private<Traffic> {
   Private(buyer, Traffic { mbps: [mbps] })
 }
 
-// Ann has an open tender, "t", to which Cy is invited.
+// Ann has an open tender, "t", for which Cy has sealed a tariff.
 fn open_state() -> State {
   var state = State {}
   state.tenders.insert("t", tender_of("ann"))
   state.traffic.insert("t", traffic_of("ann", 5))
   state.invite("cy")
+  state.tariffs.insert(("t", "cy"), Private("cy", flat(10, 1)))
   state
 }
 
@@ -77,6 +79,21 @@ test "a buyer invites and a carrier leaves, while the tender is open" {
     == (user == "cy" and now == in_time)
 }
 
+test "only its carrier changes a tariff, while the tender is open" {
+  (user, now) = (each("ann", "bo", "cy", ""), each(in_time, deadline))
+  may_change = user == "cy" and now == in_time
+  cheaper = Private("cy", flat(10, 0.5))
+  expect open_state().allows(user, now, state => state.tariffs.put(("t", "cy"), cheaper))
+    == may_change
+  expect open_state().allows(user, now, state => state.tariffs.remove(("t", "cy"))) == may_change
+}
+
+test "a tariff belongs to a carrier that's invited" {
+  (user, owner) = each(("bo", "bo"), ("cy", "ann"))
+  expect not open_state()
+    .allows(user, in_time, state => { state.tariffs.put(("t", user), Private(owner, flat(10, 1))) })
+}
+
 test "a tender has at most 16 carriers" {
   total = each(16, 17)
   expect open_state().allows("ann", in_time, state => for i in 1..total { state.invite("{i}") })
@@ -99,6 +116,7 @@ test "a removed buyer's tenders are deleted, and nobody else's are" {
   expect state.tenders.all().keys() == ["u"]
     and state.traffic.size() == 0
     and state.invitations.size() == 0
+    and state.tariffs.size() == 0
 }
 
 test "a removed carrier leaves a tender only if it's still open" {
@@ -106,4 +124,5 @@ test "a removed carrier leaves a tender only if it's still open" {
   var state = open_state(), tx = saved_state.fake_tx("cy", now)
   state.remove_member(edit tx, "cy")
   expect state.invitations.has(("t", "cy")) == (now == deadline)
+  expect state.tariffs.has(("t", "cy")) == (now == deadline)
 }

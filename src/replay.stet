@@ -1,0 +1,112 @@
+// Replays a month through some carriers, and bills the result.
+//
+// A plan only says where traffic should go first. So a poor plan makes for a dearer month, but it
+// can't lose traffic, overload a carrier or cause a wrong invoice.
+import ./tariff { Invoice, Money, Tariff, follows }
+import ./traffic { Mbps, Month }
+
+// Some of a combination's carriers. Bit i stands for carrier i.
+pub type Group = u8
+
+pub fn includes(group: Group, carrier: Size) -> Bool { (group >> carrier) & 1 == 1 }
+
+// A number of intervals in which these carriers may go up to their capacity.
+pub data Burst { group: Group, intervals: Size }
+
+pub data Plan {
+  levels: List<Mbps>,   // What each carrier should stay within, outside its bursts.
+  bursts: List<Burst>,  // These take the month's intervals in order, from the busiest down.
+}
+
+pub data Replay {
+  loads: List<List<Mbps>>,  // By interval, and then by carrier.
+  invoices: List<Invoice>,
+  total: Money,
+}
+
+pub fn can_carry(tariffs: [Tariff], month: Month) -> Bool {
+  claim result == every demand in month.demand { demand <= tariffs.sum(it => it.capacity_mbps) }
+
+  capacity = tariffs.sum(it => Int(it.capacity_mbps))
+  month.demand.all(demand => demand <= capacity)
+}
+
+// The loads add up exactly to the demand, and each is within its carrier's capacity.
+pub spec fn serves(loads: [Mbps], demand: Int, tariffs: [Tariff]) -> Bool {
+  loads.size == tariffs.size
+    and loads.sum() == demand
+    and every i in 0..tariffs.size { loads[i] <= tariffs[i].capacity_mbps }
+}
+
+// Fills each carrier to its level, then lets the bursting ones take the excess. If the plan falls
+// short, whoever has room takes the rest.
+fn split(demand: Size, tariffs: [Tariff], levels: [Mbps], bursting: Group) -> List<Mbps> {
+  proved require demand <= tariffs.sum(it => it.capacity_mbps)
+  require levels.size == tariffs.size
+  claim serves(result, demand, tariffs)
+
+  var loads = List<Mbps>(), left = demand
+  loads.reserve(tariffs.size)
+  for i, tariff in tariffs {
+    invariant serves(loads, demand - left, tariffs[..i])
+
+    load = min(left, min(levels[i], tariff.capacity_mbps))
+    loads.push(load)
+    left -= load
+  }
+
+  for i, tariff in tariffs {
+    invariant serves(loads, demand - left, tariffs)
+
+    if not includes(bursting, i) { continue }
+    extra = min(left, tariff.capacity_mbps - loads[i])
+    loads[i] += extra
+    left -= extra
+  }
+
+  for i, tariff in tariffs {
+    invariant serves(loads, demand - left, tariffs)
+    invariant left == 0 or loads[..i].sum() == tariffs[..i].sum(it => it.capacity_mbps)
+
+    extra = min(left, tariff.capacity_mbps - loads[i])
+    loads[i] += extra
+    left -= extra
+  }
+
+  loads
+}
+
+// Who may burst in each interval, in order of time.
+fn Plan.groups(self, month: Month) -> List<Group> {
+  var groups = List<Group>.filled(month.demand.size, 0), rank = 0
+  for burst in @bursts {
+    for at in month.busiest_first[rank..rank + burst.intervals] { groups[at] = burst.group }
+    rank += burst.intervals
+  }
+
+  groups
+}
+
+pub spec fn is_replay_of(replay: Replay, tariffs: [Tariff], demand: [Size]) -> Bool {
+  replay.loads.size == demand.size
+    and every at in 0..demand.size { serves(replay.loads[at], demand[at], tariffs) }
+    and replay.invoices.size == tariffs.size
+    and every i in 0..tariffs.size {
+      follows(replay.invoices[i], tariffs[i], replay.loads.map(loads => loads.get(i) else 0))
+    }
+    and replay.total.units == replay.invoices.sum(invoice => invoice.total.units)
+}
+
+pub fn run(tariffs: [Tariff], month: Month, plan: Plan) -> Replay {
+  require can_carry(tariffs, month)
+  claim is_replay_of(result, tariffs, month.demand)
+
+  groups = plan.groups(month)
+  var loads = List<List<Mbps>>()
+  for at, demand in month.demand { loads.push(split(demand, tariffs, plan.levels, groups[at])) }
+
+  var invoices = List<Invoice>()
+  for i, tariff in tariffs { invoices.push(tariff.invoice(loads.map(row => row[i]))) }
+
+  Replay { loads, invoices, total: Money.units(invoices.sum(invoice => invoice.total.units)) }
+}

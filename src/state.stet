@@ -2,12 +2,12 @@
 import server/private_rows { Private }
 import server/saved_state { Tx }
 import server/store
+import ./bursts { largest_combination }
 import ./tariff { Tariff }
 import ./traffic { Mbps, Samples }
 
 pub const max_tenders = 100
 pub const max_invitations = 16
-pub const largest_combination = 4
 
 pub type Title = Text where 1 <= it.char_count() <= 200
 pub type CombinationSize = Int where 2 <= it <= largest_combination

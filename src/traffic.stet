@@ -18,16 +18,20 @@ pub fn peak(demand: [Mbps]) -> Mbps {
 expect peak([3, 9, 4]) == 9
 
 // Traffic that's ready to be steered.
-pub type Month { pub readonly demand: List<Size>, pub readonly busiest_first: List<Size> }
+pub type Month {
+  pub readonly demand: List<Size>,
+  pub readonly busiest_first: List<Size>,   // The intervals' positions. The earlier wins a tie.
+  pub readonly falling_demand: List<Size>,  // Their demand, in that order.
+}
 
-// `busiest_first` lists the intervals' positions. Of two that are as busy, the earlier comes first.
 pub fn Month.new(samples: [Mbps]) -> Month {
   claim result.demand.size == samples.size
   claim every at, mbps in samples { result.demand[at] == mbps }
 
   var positions = List<Size>.filled_by(samples.size, at => at)
   positions.sort_by_int(at => -samples[at])
-  Month { demand: samples.map(mbps => Size(mbps)), busiest_first: positions }
+  demand = samples.map(mbps => Size(mbps))
+  Month { demand, busiest_first: positions, falling_demand: positions.map(at => demand[at]) }
 }
 
 expect Month.new([3, 9, 4, 9]).busiest_first == [1, 3, 2, 0]

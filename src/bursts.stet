@@ -1,0 +1,136 @@
+// Shares the carriers' unbilled intervals out among a month's bursts.
+//
+// With every carrier at its level, a combination carries some *base*. An interval whose demand is
+// above that needs a group of carriers with enough *headroom* between them, and uses up one
+// unbilled interval of each. Taking the smallest group first can strand one carrier's intervals
+// with no partner left, so this plans ahead by *weightings*.
+//
+// A weighting says that each carrier's unbilled intervals are worth 0, 1 or 2. Every burst then
+// costs at least the worth of the cheapest group that can carry it, and all of the bursts can't
+// cost more than the unbilled intervals are worth. What's left over is that weighting's *slack*.
+// The bursts can't fit if any slack is negative, and a group is chosen only if it leaves none
+// negative.
+import ./replay { Burst, Group, includes }
+import ./tariff { Tariff }
+import ./traffic { Month }
+
+pub const largest_combination = 4
+
+const group_count = 1 << largest_combination
+const weighting_count = 81  // 3 to the power of `largest_combination`
+
+type ByWeighting = [Int; weighting_count]
+
+// Carrier i's weight is digit i of the weighting's number, in base 3.
+fn worth_of(group: Group) -> ByWeighting {
+  var worth: ByWeighting = [0; weighting_count]
+  for weighting in 0..weighting_count {
+    for carrier in 0..largest_combination {
+      if includes(group, carrier) { worth[weighting] += weighting / Int(3).pow(carrier) % 3 }
+    }
+  }
+
+  worth
+}
+
+const worths: List<ByWeighting> = List.filled_by(group_count, group => worth_of(Group(group)))
+
+// The unbilled intervals of a combination, and the demand that they could be spent on.
+pub type Allowance { falling_demand: [Size], worth: ByWeighting }
+
+pub fn Allowance.new(tariffs: [Tariff], month: Month) -> Allowance {
+  require tariffs.size <= largest_combination
+
+  var worth: ByWeighting = [0; weighting_count]
+  for carrier, tariff in tariffs {
+    free = tariff.unbilled_intervals(month.demand.size)
+    for w in 0..weighting_count { worth[w] += free * worths[1 << carrier][w] }
+  }
+
+  Allowance { falling_demand: month.falling_demand, worth }
+}
+
+// A group, and how many intervals it can carry that no later group in its list can.
+data Rung { group: Group, headroom: Int, intervals: Int = 0 }
+
+// Lists the groups from the most headroom to the least. Returns none if even all of the carriers
+// together can't carry the peak.
+fn Allowance.ladder(self, base: Int, headrooms: [Int]) -> List<Rung>? {
+  var rungs: List<Rung> = [Rung { group: 0, headroom: 0 }]
+  for carrier, headroom in headrooms {
+    for at in 0..rungs.size {
+      rungs.push(Rung {
+        group: Group(at + (1 << carrier)),
+        headroom: rungs[at].headroom + headroom,
+      })
+    }
+  }
+
+  rungs.sort_by_int(rung => rung.headroom)
+  rungs.reverse()
+  if @falling_demand[0] > base + rungs[0].headroom { return none }
+
+  var placed = 0
+  for at in 1..rungs.size {
+    reach = base + rungs[at].headroom
+    rungs[at - 1].intervals = @falling_demand[placed..].partition_point(demand => demand > reach)
+    placed += rungs[at - 1].intervals
+  }
+
+  rungs
+}
+
+// Returns none if any slack is negative.
+fn Allowance.slack(self, rungs: [Rung]) -> ByWeighting? {
+  var slack = @worth, cheapest = worths[rungs[0].group]
+  for rung in rungs {
+    worth = worths[rung.group]
+    for w in 0..weighting_count { cheapest[w] = min(cheapest[w], worth[w]) }
+    if rung.intervals == 0 { continue }
+    for w in 0..weighting_count { slack[w] -= rung.intervals * cheapest[w] }
+  }
+
+  if slack.all(left => left >= 0) { slack } else { none }
+}
+
+// If this is false, the bursts can't all go unbilled. More base or headroom never makes it false.
+pub fn Allowance.may_cover(self, base: Int, headrooms: [Int]) -> Bool {
+  @ladder(base, headrooms) is some(rungs) and @slack(rungs) is not none
+}
+
+// Finds a group for each interval that's above the base, from the busiest down. With four
+// carriers, it can miss a way to do that in rare, tight cases.
+pub fn Allowance.cover(self, base: Int, headrooms: [Int]) -> List<Burst>? {
+  rungs = try @ladder(base, headrooms)
+  var slack = try @slack(rungs), cheapest = worths[rungs[0].group], bursts = List<Burst>()
+  for at, rung in rungs {
+    for w in 0..weighting_count { cheapest[w] = min(cheapest[w], worths[rung.group][w]) }
+
+    var left = rung.intervals
+    for able in reverse rungs[..at + 1] {
+      if left == 0 { break }
+      intervals = spend(edit slack, worths[able.group], cheapest, left)
+      if intervals > 0 { bursts.push(Burst { group: able.group, intervals }) }
+      left -= intervals
+    }
+
+    if left > 0 { return none }
+  }
+
+  bursts
+}
+
+// Gives a group as many of the `wanted` intervals as the slack allows, and returns how many. The
+// slack already allows for the cheapest group, so only the difference comes out of it.
+fn spend(edit slack: ByWeighting, worth: ByWeighting, cheapest: ByWeighting, wanted: Int) -> Int {
+  var intervals = wanted
+  for w in 0..weighting_count {
+    if worth[w] > cheapest[w] {
+      intervals = min(intervals, slack[w] / (worth[w] - cheapest[w]))
+    }
+  }
+
+  for w in 0..weighting_count { slack[w] -= intervals * (worth[w] - cheapest[w]) }
+
+  intervals
+}

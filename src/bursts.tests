@@ -1,0 +1,87 @@
+import random
+import ./samples { flat }
+import ./traffic { Mbps }
+
+// Covers `demand` with a base of 0. The month is padded to 100 intervals, so that `free` is both a
+// count and a percentage.
+fn cover(demand: [Mbps], headrooms: [Int], free: [Int]) -> List<Burst>? {
+  month = Month.new(copy demand + List<Mbps>.filled(100 - demand.size, 0))
+  tariffs = free.map(percent => flat(100, 1, unbilled: tariff.Percent(percent)))
+  Allowance(tariffs, month).cover(0, headrooms)
+}
+
+test "a burst that one carrier can take uses only that one" {
+  expect cover([9, 4], [10, 5], [1, 1])
+    == [Burst { group: 0b01, intervals: 1 }, Burst { group: 0b10, intervals: 1 }]
+  expect cover([9, 6], [10, 5], [1, 1]) is none
+}
+
+test "bursts that need two of three carriers take turns among the pairs" {
+  expect cover(List<Mbps>.filled(15, 8), [5, 5, 5], [10, 10, 10]) is not none
+  expect cover(List<Mbps>.filled(16, 8), [5, 5, 5], [10, 10, 10]) is none
+}
+
+test "a burst above all of the headroom can't be covered" {
+  expect cover([16], [10, 5], [9, 9]) is none
+}
+
+// Tries every group for every interval.
+fn can_be_covered(demand: [Mbps], headrooms: [Int], free: [Int]) -> Bool {
+  var states = Set.of([copy free])
+  for mbps in demand {
+    var next = Set<List<Int>>()
+    for state in states {
+      for group in 0..(1 << headrooms.size) {
+        uses = List.filled_by(headrooms.size, i => (group >> i) & 1)
+        left = List.filled_by(uses.size, i => state[i] - uses[i])
+        reach = List.filled_by(uses.size, i => headrooms[i] * uses[i]).sum()
+        if reach >= mbps and left.all(n => n >= 0) { next.add(left) }
+      }
+    }
+
+    states = next
+  }
+
+  not states.is_empty()
+}
+
+data Puzzle { demand: List<Mbps>, headrooms: List<Int>, free: List<Int> }
+
+fn puzzle(seed: u64, carriers: Size) -> Puzzle {
+  var rng = random.new(seed)
+  headrooms = List.filled_by(carriers, _ => rng.below(12))
+  free = List.filled_by(carriers, _ => rng.below(5))
+  demand = List<Mbps>.filled_by(rng.below(9), _ => rng.below(headrooms.sum() * 2 / 3 + 2))
+  Puzzle { demand, headrooms, free }
+}
+
+test "a cover carries every burst, within each carrier's unbilled intervals" (seed: u64) {
+  size = each(1..5)
+  Puzzle { demand, headrooms, free } = puzzle(seed, size)
+  bursts = cover(demand, headrooms, free) else return
+  groups = bursts.flat_map(burst => List.filled(burst.intervals, burst.group))
+  for i in 0..size { expect groups.count(group => includes(group, i)) <= free[i] }
+  for rank, mbps in demand.sorted().reversed() {
+    group = groups.get(rank) else 0
+    expect List.filled_by(size, i => if includes(group, i) { headrooms[i] } else { 0 }).sum()
+      >= mbps
+  }
+}
+
+test "up to three carriers find a cover whenever there is one" (seed: u64) {
+  Puzzle { demand, headrooms, free } = puzzle(seed, each(1..4))
+  expect (cover(demand, headrooms, free) is not none) == can_be_covered(demand, headrooms, free)
+}
+
+// The weightings don't see every dead end among four carriers. A miss only costs a higher level.
+test "four carriers miss a cover less than once in a thousand" {
+  var misses = 0
+  for seed in 0..5000 {
+    Puzzle { demand, headrooms, free } = puzzle(u64(seed), 4)
+    if cover(demand, headrooms, free) is none and can_be_covered(demand, headrooms, free) {
+      misses += 1
+    }
+  }
+
+  expect misses < 5
+}

@@ -136,3 +136,12 @@ pub fn Tariff.invoice(self, loads: [Mbps]) -> Invoice {
   total = Money.units(lines.sum(line => line.amount.units))
   Invoice { unbilled_intervals, usage_mbps, billed_mbps, lines, total }
 }
+
+// What a month at this usage costs before its lines are rounded, in hundredths of a cent.
+pub fn Tariff.unrounded_cost(self, usage_mbps: Mbps) -> Int {
+  billed = max(usage_mbps, @commit_mbps)
+  var cost = 0
+  for i, tier in @tiers { cost += @mbps_in_tier(i, billed) * tier.price_per_mbps.units }
+
+  cost
+}

@@ -1,0 +1,113 @@
+import random
+import ./samples { flat, small_tariff, spiky_month, tiered }
+import ./tariff { Money }
+
+fn cost(tariffs: [Tariff], demand: [Mbps]) -> Money {
+  month = Month.new(demand)
+  replay.run(tariffs, month, cheapest_plan(tariffs, month)).total
+}
+
+test "two carriers hide twice as many bursts as one" {
+  demand = List<Mbps>.filled(18, 100) + [900, 1000]
+  expect cost([flat(1000, 1)], demand) == 900
+  expect cost([flat(1000, 1), flat(1000, 50)], demand) == 100
+}
+
+test "a commitment is used before a cheaper carrier is" {
+  expect cost([flat(1000, 1), flat(1000, 2, commit: 60)], [100]) == 160
+}
+
+test "traffic goes to one carrier to reach its discount" {
+  tariffs = [flat(1000, 2), tiered(1000, [(0, 3), (100, 0.5)])]
+  expect cost(tariffs, [100]) == 200 and cost(tariffs, [500]) == 500
+}
+
+test "a dear carrier takes some base traffic when its bursts alone aren't enough" {
+  // There's one unbilled interval each, and the peak takes both. That leaves 120 to be billed.
+  tariffs = [flat(100, 1, unbilled: 25), flat(100, 3, unbilled: 25)]
+  expect cost(tariffs, [200, 120, 10, 10]) == 160
+}
+
+test "a month with no traffic costs the commitments" {
+  expect cost([flat(0, 1), flat(9, 2, commit: 4)], [0, 0]) == 8
+}
+
+// Every way to split `demand` within these carriers' capacities.
+fn every_split(tariffs: [Tariff], demand: Int) -> List<List<Int>> {
+  first = tariffs.first() else return if demand == 0 { [[]] } else { [] }
+  var splits = List<List<Int>>()
+  for load in 0..=min(demand, first.capacity_mbps) {
+    for rest in every_split(tariffs[1..], demand - load) { splits.push([load] + rest) }
+  }
+
+  splits
+}
+
+// Prices one Mbps at a time.
+fn plain_bill(tariff: Tariff, loads: [Int]) -> Int {
+  usage = loads.sorted().reversed()[loads.size * tariff.unbilled_percent.units / 10_000]
+  var hundredths = 0
+  for mbps in 0..max(usage, tariff.commit_mbps) {
+    tier = tariff.tiers.last_where(it => it.from_mbps <= mbps) else panic("a tier begins at 0")
+    hundredths += tier.price_per_mbps.units
+  }
+
+  hundredths / 100
+}
+
+// The cheapest month in cents, from trying every split of each interval that's still to be routed.
+fn plain_cheapest(tariffs: [Tariff], demand: [Mbps], routed: [List<Int>] = []) -> Int {
+  if routed.size == demand.size {
+    return List
+      .filled_by(tariffs.size, i => plain_bill(tariffs[i], routed.map(row => row[i])))
+      .sum()
+  }
+
+  splits = every_split(tariffs, demand[routed.size])
+  splits.map(split => plain_cheapest(tariffs, demand, copy routed + [split])).min()
+    else panic("the demand fits")
+}
+
+test "up to three carriers cost the least that any routing could" (seed: u64) {
+  var rng = random.new(seed)
+  tariffs = List.filled_by(each(1..4), _ => small_tariff(edit rng, 4))
+  capacity = tariffs.sum(it => Int(it.capacity_mbps))
+  demand = List<Mbps>.filled_by(4, _ => rng.below(capacity + 1))
+  expect cost(tariffs, demand).units == plain_cheapest(tariffs, demand)
+}
+
+test "four carriers get the cheapest of all the levels whose bursts can be covered" (seed: u64) {
+  var rng = random.new(seed)
+  tariffs = List.filled_by(4, _ => small_tariff(edit rng, 7))
+  capacity = tariffs.sum(it => Int(it.capacity_mbps))
+  month = Month.new(List<Mbps>.filled_by(12, _ => rng.below(capacity + 1)))
+  allowance = Allowance(tariffs, month)
+  found = cost_of(tariffs, cheapest_plan(tariffs, month, max_cuts: 10_000).levels)
+  for base in 0..=capacity {
+    for levels in every_split(tariffs, base) {
+      if cost_of(tariffs, levels.map(level => Mbps(level))) >= found { continue }
+      expect allowance.cover(base, List.filled_by(4, i => tariffs[i].capacity_mbps - levels[i]))
+        is none
+    }
+  }
+}
+
+// Tight capacity is the hard case, since most bursts then need several carriers.
+test "in a full month, a plan is billed as planned, and a longer search saves under 0.2%" {
+  var rng = random.new(u64(each(0..10)))
+  month = Month.new(spiky_month(edit rng))
+  size = each(3, 4)
+  tariffs = List.filled_by(size, _ => {
+    capacity = month.falling_demand[0] / size + 1 + rng.below(50_000)
+    price = tariff.Rate.units(3000 + rng.below(2000))
+    tiered(capacity, [(0, price), (20_000, price - 0.1)], commit: rng.below(10_000))
+  })
+
+  plan = cheapest_plan(tariffs, month)
+  for i, invoice in replay.run(tariffs, month, plan).invoices {
+    expect invoice.billed_mbps <= plan.levels[i]
+  }
+
+  longer = cheapest_plan(tariffs, month, max_cuts: 10 * usual_cuts)
+  expect cost_of(tariffs, plan.levels) * 1000 < cost_of(tariffs, longer.levels) * 1002
+}

@@ -5,7 +5,8 @@ import error
 import server/http
 import server/private_rows { Reader }
 import server/saved_state { Tx }
-import ./state { State, Tender }
+import ./ranking { Offer }
+import ./state { CombinationSize, Results, State, Tender }
 import ./tariff { Tariff }
 import ./traffic { Samples }
 
@@ -58,4 +59,35 @@ pub fn own_traffic(state: State, viewer: Viewer, id: Str) -> Samples {
 pub fn own_tariff(state: State, viewer: Viewer, id: Str) -> Tariff {
   stored = error.found(state.tariffs.get((id, viewer.member())))
   error.found(stored.read(viewer.reader))
+}
+
+pub fn own_results(state: State, viewer: Viewer, id: Str) -> Results {
+  _ = own_tender(state, viewer, id)
+  stored = state.results.get(id)
+    else fail error.conflict("The tender isn't ranked yet.", code: "not_ranked")
+  error.found(stored.read(viewer.reader))
+}
+
+pub data Unsealed { offers: List<Offer>, traffic: Samples, max_carriers: CombinationSize }
+
+// Opens a closed tender's tariffs, in the order of their carriers' names.
+pub fn unseal(state: State, id: Str) -> Unsealed? {
+  claim if result is not none {
+    state.tenders.get(id) is some(tender) and tender.status != :open
+  }
+
+  tender = try state.tenders.get(id)
+  if tender.status == :open { return none }
+
+  var offers = List<Offer>()
+  for (key, sealed) in state.tariffs.all().under(id).to_list() {
+    invitation = state.invitations.get(key) else panic("a carrier with a tariff is invited")
+    tariff = sealed.read(private_rows.read_as(key.1)) else panic("a tariff is its carrier's")
+    offers.push(Offer { carrier: invitation.name, tariff })
+  }
+
+  offers.sort_by(offer => offer.carrier[..])
+  stored = state.traffic.get(id) else panic("a tender has traffic")
+  traffic = stored.read(private_rows.read_as(tender.buyer)) else panic("traffic is its buyer's")
+  Unsealed { offers, traffic: traffic.mbps, max_carriers: tender.terms.max_carriers }
 }

@@ -13,18 +13,24 @@ import server/saved_state
 import ./access
 import ./accounts
 import ./carriers
+import ./closing
+import ./results
 import ./sealing
 import ./state { database }
 import ./tenders
 
-// A private row can only be read for its owner.
-claim never uses private_rows.read_as except [access.viewer_for, access.writer_for]
+// A private row can only be read for its owner, or by the job that ranks a tender that has closed.
+// That takes these two claims, and those on the three functions in access.stet.
+claim never uses private_rows.read_as except [access.viewer_for, access.writer_for, access.unseal]
+claim never uses access.unseal except [closing.rank_tender]
 
 fn add_routes(edit router: http.Router<Text>) {
   accounts.add_routes(edit router)
   tenders.add_routes(edit router)
   carriers.add_routes(edit router)
   sealing.add_routes(edit router)
+  results.add_routes(edit router)
+  closing.add_work(edit router)
   router.health("/healthz", () => true)
 }
 

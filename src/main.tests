@@ -1,8 +1,11 @@
 // These tests run the real server on a simulated network, disk and clock.
 import json
+import tasks
 import server/access_test { Customer }
 import server/request_search
-import server/scenarios { Reply, TestClient, anonymous, as_user, day, kill, start, wait }
+import server/scenarios {
+  Reply, TestClient, anonymous, as_user, becomes_true, day, kill, start, wait,
+}
 import server/two_worlds
 import ./samples { flat }
 import ./tariff { Tariff }
@@ -51,6 +54,11 @@ fn enter(buyer: TestClient, path: Str, name: Str, tariff: Tariff) -> TestClient 
   carrier = sign_up(name)
   expect invite(buyer, path, name).status() == 201 and seal(carrier, path, tariff).status() == 204
   carrier
+}
+
+fn wait_for_results(buyer: TestClient, path: Str, closes_in: Duration = 1h) {
+  wait(closes_in)
+  expect becomes_true(15m, () => buyer.get(path).text_at("status") == "ranked")
 }
 
 test "a tender is opened once for each idempotency key, even across a crash" with scenarios {
@@ -175,6 +183,100 @@ test "before closing, neither the buyer nor a rival can tell what was sealed" wi
   })
 }
 
+test "at closing the buyer gets the tariffs and the ranking, and a carrier gets neither"
+    with scenarios {
+  with_server(() => {
+    ann = sign_up("ann")
+    path = open_tender(ann)
+    _ = enter(ann, path, "ed", flat(900, 1))
+    cy = enter(ann, path, "cy", flat(1000, 2))
+    _ = enter(ann, path, "di", flat(1000, 3))
+    _ = sign_up("flo")
+    expect invite(ann, path, "flo").status() == 201
+    for part in ["offers", "combinations"] {
+      expect ann.get("{path}/{part}").text_at("error") == "not_ranked"
+    }
+
+    wait_for_results(ann, path)
+    offers = ann.get("{path}/offers")
+    expect offers.int_at("offers.size") == 3 and offers.text_at("offers.2.carrier") == "ed"
+    expect offers.json_at("offers.2.tariff") == json.encode(flat(900, 1))
+
+    ranking = ann.get("{path}/combinations")
+    expect ranking.int_at("count") == 6 and ranking.int_at("recommended_count") == 2
+    expect ranking.json_at("combinations.0")
+      == `{"rank":1,"carriers":["cy","di","ed"],"recommended":true,"total":100.00}`
+    expect ranking.json_at("combinations.1")
+      == `{"rank":2,"carriers":["cy","di"],"recommended":true,"total":200.00}`
+    expect ann.get("{path}/combinations?offset=2&limit=1").json_at("combinations")
+      == `[{"rank":3,"carriers":["cy","ed"],"recommended":false,"total":100.00}]`
+    expect ann.get("{path}/combinations?offset=99").int_at("combinations.size") == 0
+    for part in ["offers", "combinations"] { expect cy.get("{path}/{part}").status() == 404 }
+  })
+}
+
+test "a tender that nobody entered is ranked with no combinations" with scenarios {
+  with_server(() => {
+    ann = sign_up("ann")
+    path = open_tender(ann)
+    wait_for_results(ann, path)
+    expect ann.get("{path}/combinations").int_at("count") == 0
+  })
+}
+
+// `simulate` runs this many times, with a crash, a power loss or a disk fault at each step in turn.
+test "whatever fails around closing, the tender is ranked with each acknowledged tariff"
+    with scenarios {
+  with_server(() => {
+    ann = sign_up("ann")
+    path = open_tender(ann, closes_in: 1m)
+    cy = enter(ann, path, "cy", flat(1000, 2))
+    reply = simulate(() => {
+      sealed = seal(cy, path, flat(1000, 1))
+      wait(2m)
+      sealed
+    })
+
+    wait_for_results(ann, path, 0s)
+    opened = ann.get("{path}/offers").json_at("offers.0.tariff")
+    expect opened == cy.get("{path}/tariff").body
+    if reply.end is :status(204) { expect opened == json.encode(flat(1000, 1)) }
+  })
+}
+
+test "of carriers that race the deadline, just those that were accepted are ranked" with scenarios {
+  with_server(() => {
+    ann = sign_up("ann")
+    deadline = Clock.now() + 1m
+    path = open_tender(ann, closes_in: 1m)
+    carriers = ["cy", "di", "ed"].map(name => enter(ann, path, name, flat(1000, 2)))
+    wait(deadline - Clock.now() - Duration.from_ms(each(0, 4, 8, 16)))
+    statuses = simulate(only: [], () => {
+      tasks.map_index(3, i => seal(carriers[i], path, flat(1000, 1)).status())
+    })
+
+    wait_for_results(ann, path, 0s)
+    offers = ann.get("{path}/offers")
+    for i, status in statuses {
+      expect status is 204 | 409
+      expect offers.json_at("offers.{i}.tariff")
+        == json.encode(flat(1000, if status == 204 { 1 } else { 2 }))
+    }
+  })
+}
+
+test "a tender that's deleted as it closes stays deleted, and holds up no other" with scenarios {
+  with_server(() => {
+    ann = sign_up("ann")
+    deadline = Clock.now() + 1m
+    (path, later) = (open_tender(ann, closes_in: 1m), open_tender(ann, closes_in: 61s))
+    wait(deadline - Clock.now() + Duration.from_ms(each(0, 4, 8, 16)))
+    expect simulate(only: [], () => ann.delete(path).status()) == 204
+    wait_for_results(ann, later, 1s)
+    expect ann.get("{path}/offers").status() == 404
+  })
+}
+
 // Creates one buyer and a carrier. The next two tests find each route by themselves. If one of them
 // can't make a request work, send that route one here.
 fn set_up_customer(name: Str) -> Customer {
@@ -186,6 +288,11 @@ fn set_up_customer(name: Str) -> Customer {
   expect invite(buyer, path, name).status() == 201
   capacity = 100_000_000 + name.bytes.sum(byte => Int(byte))  // This tells the customers' apart.
   expect seal(buyer, path, flat(capacity, 1)).status() == 204
+
+  ranked = open_tender(buyer, closes_in: 5s)
+  expect invite(buyer, ranked, carrier.name).status() == 201
+  expect seal(carrier, ranked, flat(1000, 2)).status() == 204
+  wait_for_results(buyer, ranked, 5s)
   Customer {
     people: [buyer, carrier],
     leavers: [(spare, spare.new_request("POST", "/logout", ""))],

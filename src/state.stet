@@ -3,6 +3,7 @@ import server/private_rows { Private }
 import server/saved_state { Tx }
 import server/store
 import ./bursts { largest_combination }
+import ./ranking { Combination, Offer }
 import ./tariff { Tariff }
 import ./traffic { Mbps, Samples }
 
@@ -22,17 +23,26 @@ pub data Terms {
   peak_mbps: Mbps,
 }
 
-pub data Tender { buyer: Text, terms: Terms }
+pub type Status = open | replaying | ranked
 
-pub fn Tender.is_open(self, now: Moment) -> Bool { now < @terms.closes_at }
+pub data Tender { buyer: Text, terms: Terms, status: Status = :open }
 
-pub data TenderIndexes { buyer: store.Index<Text> }
+// The status may change a little after the deadline, so this looks at both.
+pub fn Tender.is_open(self, now: Moment) -> Bool { @status == :open and now < @terms.closes_at }
+
+pub data TenderIndexes { buyer: store.Index<Text>, closes: store.Due }
 
 pub TenderIndexes is store.Indexes<Text, Tender> {
-  fn add_keys(edit self, _id: Text, tender: Tender) { @buyer.add(tender.buyer) }
+  fn add_keys(edit self, _id: Text, tender: Tender) {
+    @buyer.add(tender.buyer)
+    if tender.status == :open { @closes.add(tender.terms.closes_at) }
+  }
 }
 
 pub data Traffic { mbps: Samples }
+
+// The tariffs as they were at closing, and their combinations from the best down.
+pub data Results { offers: List<Offer>, combinations: List<Combination> }
 
 pub data Invitation { name: Text }
 pub data InvitationIndexes { carrier: store.Index<Text> }
@@ -51,6 +61,7 @@ pub type State {
   pub invitations: store.Table<CarrierKey, Invitation, store.InMemory, InvitationIndexes> =
     store.Table(),
   pub tariffs: store.Table<CarrierKey, Private<Tariff>> = store.Table(),
+  pub results: store.Table<Text, Private<Results>> = store.Table(),
 }
 
 pub State is store.Tables
@@ -63,9 +74,10 @@ fn State.is_open(self, id: Str, now: Moment) -> Bool {
 
 pub fn State.remove_tender(edit self, id: Str) {
   // A new table won't compile until it's listed here.
-  State { tenders: _, traffic: _, invitations: _, tariffs: _ } = self
+  State { tenders: _, traffic: _, invitations: _, tariffs: _, results: _ } = self
   @tenders.remove(id)
   @traffic.remove(id)
+  @results.remove(id)
   _ = @invitations.remove_range(:under(id))
   _ = @tariffs.remove_range(:under(id))
 }
@@ -84,12 +96,13 @@ pub fn State.remove_member(edit self, edit tx: Tx, _member_id: Str) {
 
 pub State is saved_state.Stored {
   keeps_members = true
+  keeps_jobs = true
 
   // This runs after every change, whichever route or job made it. If a rule is broken, nothing is
   // saved.
   fn rules(before: State, after: State, edit tx: Tx) {
     // A new table won't compile until it's listed here.
-    State { tenders, traffic, invitations, tariffs } = after
+    State { tenders, traffic, invitations, tariffs, results } = after
 
     terms_are_fixed = tenders.all_changes(before.tenders, (_, was, now) => match (was, now) {
       (some(a), some(b)) => a.buyer == b.buyer and a.terms == b.terms
@@ -101,6 +114,27 @@ pub State is saved_state.Stored {
       "only its buyer adds or removes a tender, and its terms are fixed",
       terms_are_fixed,
     )
+
+    closes_in_order = tenders.all_changes(before.tenders, (id, was, now) => {
+      tender = now else return true
+      match (was?.status, tender.status) {
+        (some(:open), :replaying) => tx.now >= tender.terms.closes_at
+        (some(:replaying), :ranked) => results.has(id)
+        (status, _) => tender.status == (status else :open)
+      }
+    })
+
+    tx.guard_rule(
+      "a tender closes no sooner than its deadline, and is then ranked",
+      closes_in_order,
+    )
+
+    ranked_once = results.all_changes(before.results, (id, was, row) => {
+      tender = tenders.get(id) else return row is none
+      was is none and tender.status == :ranked and row?.owner == some(tender.buyer)
+    })
+
+    tx.guard_rule("results are the buyer's, and are saved once, after closing", ranked_once)
 
     traffic_is_fixed = traffic.all_changes(before.traffic, (id, _, row) => match row {
       some(added) => not before.tenders.has(id) and tenders.get(id)?.buyer == some(added.owner)

@@ -36,6 +36,21 @@ fn State.invite(edit self, carrier: Str) {
   @invitations.put(("t", carrier), Invitation { name: carrier })
 }
 
+fn State.set_status(edit self, status: Status) {
+  _ = @tenders.update("t", tender => { tender.status = status })
+}
+
+fn closed_state() -> State {
+  var state = open_state()
+  state.set_status(:replaying)
+  state
+}
+
+fn State.save_results(edit self, owner: Str, offers: [Offer] = []) {
+  @set_status(:ranked)
+  @results.put("t", Private(owner, Results { offers: copy offers, combinations: [] }))
+}
+
 fn State.allows(self, user_id: Str, now: Moment, make_edit: fn(edit State)) -> Bool {
   var after = copy self, tx = saved_state.fake_tx(user_id, now)
   make_edit(edit after)
@@ -92,6 +107,29 @@ test "a tariff belongs to a carrier that's invited" {
   (user, owner) = each(("bo", "bo"), ("cy", "ann"))
   expect not open_state()
     .allows(user, in_time, state => { state.tariffs.put(("t", user), Private(owner, flat(10, 1))) })
+}
+
+test "a tender closes no sooner than its deadline, and never reopens" {
+  now = each(in_time, deadline)
+  expect open_state().allows("", now, state => state.set_status(:replaying)) == (now == deadline)
+  expect not open_state().allows("", now, state => state.save_results("ann"))
+  expect not closed_state().allows("", now, state => state.set_status(each(:open, :ranked)))
+}
+
+test "setting the clock back doesn't let a closed tender's tariff change" {
+  expect not closed_state().allows("cy", in_time, state => state.tariffs.remove(("t", "cy")))
+}
+
+test "results are the buyer's, and are saved once" {
+  owner = each("ann", "cy")
+  expect closed_state().allows("", deadline, state => state.save_results(owner)) == (owner == "ann")
+
+  var ranked = closed_state()
+  ranked.save_results("ann")
+  other = Offer { carrier: "cy", tariff: flat(10, 1) }
+  expect not ranked.allows("", deadline, state => state.save_results("ann", [other]))
+  expect not ranked.allows("ann", deadline, state => state.results.remove("t"))
+  expect ranked.allows("ann", deadline, state => state.remove_tender("t"))
 }
 
 test "a tender has at most 16 carriers" {

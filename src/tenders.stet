@@ -27,6 +27,7 @@ pub data TenderResponse is Json {
   id: Text,
   buyer: Text,
   title: Text,
+  status: Text,
   closes_at: Moment,
   max_carriers: Int,
   intervals: Int,
@@ -35,7 +36,17 @@ pub data TenderResponse is Json {
 
 pub fn describe(id: Str, tender: Tender) -> TenderResponse {
   Terms { buyer_name, title, closes_at, max_carriers, intervals, peak_mbps } = tender.terms
-  TenderResponse { id, buyer: buyer_name, title, closes_at, max_carriers, intervals, peak_mbps }
+  status = tender.status.name
+  TenderResponse {
+    id,
+    buyer: buyer_name,
+    title,
+    status,
+    closes_at,
+    max_carriers,
+    intervals,
+    peak_mbps,
+  }
 }
 
 data NewTender is Json {

@@ -1,0 +1,56 @@
+// Closes each tender at its deadline, and then ranks it in the background.
+import cores
+import error
+import tasks
+import server/http
+import server/jobs
+import server/private_rows { Private }
+import server/saved_state { Tx }
+import ./access
+import ./ranking
+import ./state { database, Results, State }
+import ./traffic { Month }
+
+// A job holds a tender's id. Its owner is the buyer, so that buyers take turns.
+data Replays {}
+Replays is jobs.Queue { name = "replays" }
+
+pub fn add_work(edit router: http.Router<Text>) {
+  router.background(() => jobs.when_due(database, s => s.tenders.times(it => it.closes), close))
+
+  // The hardest tenders take about a minute, and these limits leave room for a slow machine.
+  options = jobs.Options {
+    max_concurrent: 2,
+    max_concurrent_per_owner: 1,
+    try_timeout: 30m,
+    limits: tasks.Limits { cpu: :total(10m) },
+  }
+
+  router.background(() => Replays {}.run(database, :one_peer, rank_tender, save, options))
+}
+
+// The closing is saved, so setting the clock back can't reopen a tender whose tariffs were seen.
+fn close(edit state: State, edit tx: Tx, id: Str) {
+  var tender = state.tenders.get(id) else panic("a row that's due is there")
+  tender.status = :replaying
+  Replays {}.add(edit tx, tender.buyer, id)
+  state.tenders.put(id, tender)
+}
+
+// Returns none if the tender has been deleted.
+pub fn rank_tender(job: jobs.Job<Text>) -> Results? {
+  unsealed = try access.unseal(database.state(), job.value)
+  combinations = cores.compute(() => {
+    ranking.rank(unsealed.offers, Month.new(unsealed.traffic), unsealed.max_carriers)
+  }) else fail error.unavailable("the replay was interrupted")
+
+  Results { offers: unsealed.offers, combinations }
+}
+
+fn save(edit state: State, edit _tx: Tx, id: Text, answer: Results?) {
+  results = answer else return
+  var tender = state.tenders.get(id) else return  // It was deleted during the replay.
+  tender.status = :ranked
+  state.results.insert(id, Private(tender.buyer, results))
+  state.tenders.put(id, tender)
+}

@@ -7,7 +7,7 @@ import server/scenarios {
   Reply, TestClient, anonymous, as_user, becomes_true, day, kill, start, wait,
 }
 import server/two_worlds
-import ./samples { flat }
+import ./samples { flat, tiered }
 import ./tariff { Tariff }
 
 fn with_server(scenario: fn()) { scenarios.run(main, scenario) }
@@ -212,6 +212,34 @@ test "at closing the buyer gets the tariffs and the ranking, and a carrier gets 
       == `[{"rank":3,"carriers":["cy","ed"],"recommended":false,"total":100.00}]`
     expect ann.get("{path}/combinations?offset=99").int_at("combinations.size") == 0
     for part in ["offers", "combinations"] { expect cy.get("{path}/{part}").status() == 404 }
+  })
+}
+
+test "a combination has an invoice for each carrier, and the schedule behind them" with scenarios {
+  with_server(() => {
+    ann = sign_up("ann")
+    path = open_tender(ann, [100, 900, 40, 1000])
+    cy = enter(ann, path, "cy", flat(1000, 2, unbilled: 25, commit: 10))
+    _ = enter(ann, path, "di", tiered(1000, [(0, 0.5), (45, 0.085)], unbilled: 25))
+    wait_for_results(ann, path)
+    kill()
+    start([])
+
+    best = ann.get("{path}/combinations/1")
+    expect best.json_at("total") == "46.33" and best.json_at("recommended") == "true"
+    expect ann.get("{path}/combinations").json_at("combinations.0.total") == "46.33"
+    expect best.text_at("invoices.0.carrier") == "cy"
+      and best.json_at("invoices.0.total") == "20.00"
+    expect best.text_at("invoices.1.carrier") == "di"
+      and best.int_at("invoices.1.billed_mbps") == 90
+    expect best.json_at("invoices.1.lines.1")
+      == `{"from_mbps":45,"mbps":45,"price_per_mbps":0.0850,"amount":3.83}`
+
+    expect ann.get("{path}/combinations/1/schedule").body
+      == `{"carriers":["cy","di"],"loads_mbps":[[10,90],[810,90],[10,30],[10,990]]}`
+
+    for rank in [-1, 0, 4] { expect ann.get("{path}/combinations/{rank}").status() == 404 }
+    for part in ["1", "1/schedule"] { expect cy.get("{path}/combinations/{part}").status() == 404 }
   })
 }
 

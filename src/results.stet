@@ -1,14 +1,21 @@
 // The routes by which a buyer reads a tender's results.
+import error
+import format { Flat }
 import json { Json }
 import server/http { Request, SignedIn }
 import server/verbs { Verbs }
 import ./access
-import ./state { database }
-import ./tariff { Money, Tariff }
+import ./ranking { Combination }
+import ./replay { Plan }
+import ./state { database, State }
+import ./tariff { Invoice, Money, Tariff }
+import ./traffic { Mbps, Month, Samples }
 
 pub fn add_routes(edit router: http.Router<Text>) {
   router.read("GET /tenders/:id/offers", list_offers)
   router.read("GET /tenders/:id/combinations", list_combinations)
+  router.read("GET /tenders/:id/combinations/:rank", show_combination)
+  router.read("GET /tenders/:id/combinations/:rank/schedule", show_schedule)
 }
 
 data OfferResponse is Json { carrier: Text, tariff: Tariff }
@@ -57,4 +64,72 @@ fn list_combinations(
     recommended_count = results.combinations.count(it => it.is_recommended)
     RankingResponse { count, recommended_count, combinations: page }
   })
+}
+
+// One ranked combination, with all that it takes to replay it.
+data Chosen {
+  carriers: List<Text>,
+  tariffs: List<Tariff>,
+  combination: Combination,
+  traffic: Samples,
+}
+
+fn choose(caller: SignedIn<Text>, request: Request, id: Str, rank: Size) -> Chosen {
+  database.read(request, state => {
+    viewer = access.viewer_for(caller)
+    results = access.own_results(state, viewer, id)
+    combination = results.combinations.get(rank - 1) else fail error.not_found()
+    Chosen {
+      carriers: combination.members.map(member => results.offers[member].carrier),
+      tariffs: ranking.tariffs_of(results.offers, combination.members),
+      combination,
+      traffic: access.own_traffic(state, viewer, id),
+    }
+  })
+}
+
+fn Chosen.replay(self) -> replay.Replay {
+  replay.run(@tariffs, Month.new(@traffic), @combination.plan)
+}
+
+data InvoiceResponse is Json { carrier: Text, invoice: Flat<Invoice> }
+
+data CombinationResponse is Json {
+  rank: Int,
+  recommended: Bool,
+  total: Money,
+  invoices: List<InvoiceResponse>,
+}
+
+fn show_combination(
+  caller: SignedIn<Text>,
+  request: Request,
+  id: Str,
+  rank: Size,
+) -> CombinationResponse {
+  chosen = choose(caller, request, id, rank)
+  replayed = chosen.replay()
+  invoices = List.filled_by(chosen.carriers.size, i => {
+    InvoiceResponse { carrier: chosen.carriers[i], invoice: Flat(replayed.invoices[i]) }
+  })
+
+  CombinationResponse {
+    rank,
+    recommended: chosen.combination.is_recommended,
+    total: replayed.total,
+    invoices,
+  }
+}
+
+// `loads_mbps` has a row for each interval, with a number for each of `carriers`.
+data ScheduleResponse is Json { carriers: List<Text>, loads_mbps: List<List<Mbps>> }
+
+fn show_schedule(
+  caller: SignedIn<Text>,
+  request: Request,
+  id: Str,
+  rank: Size,
+) -> ScheduleResponse {
+  chosen = choose(caller, request, id, rank)
+  ScheduleResponse { carriers: chosen.carriers, loads_mbps: chosen.replay().loads }
 }

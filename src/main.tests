@@ -243,6 +243,27 @@ test "a combination has an invoice for each carrier, and the schedule behind the
   })
 }
 
+test "a combination shows its cost at the usual growths, or at those asked for" with scenarios {
+  with_server(() => {
+    ann = sign_up("ann")
+    path = open_tender(ann)
+    for name in ["cy", "di"] { _ = enter(ann, path, name, flat(1000, 2)) }
+    wait_for_results(ann, path)
+
+    best = "{path}/combinations/1"
+    expect ann.get(best).int_at("forecasts.size") == 7
+    expect ann.get(best).json_at("forecasts.0")
+      == `{"growth_percent":-50,"peak_mbps":500,"survives_outage":true,"total":100.00}`
+
+    asked = ann.get("{best}?growth=0&growth=101")
+    expect asked.json_at("forecasts.0.total") == asked.json_at("total")
+    expect asked.json_at("forecasts.1")
+      == `{"growth_percent":101,"peak_mbps":2010,"survives_outage":false,"total":null}`
+    expect ann.get("{best}?growth=-101").status() == 400
+    expect ann.get("{best}?{"growth=1&".repeat(21)}").status() == 400
+  })
+}
+
 test "a tender that nobody entered is ranked with no combinations" with scenarios {
   with_server(() => {
     ann = sign_up("ann")

@@ -5,11 +5,12 @@ import json { Json }
 import server/http { Request, SignedIn }
 import server/verbs { Verbs }
 import ./access
+import ./growth { Forecast }
 import ./ranking { Combination }
-import ./replay { Plan }
+import ./replay
 import ./state { database, State }
 import ./tariff { Invoice, Money, Tariff }
-import ./traffic { Mbps, Month, Samples }
+import ./traffic { Growth, Mbps, Month, Samples }
 
 pub fn add_routes(edit router: http.Router<Text>) {
   router.read("GET /tenders/:id/offers", list_offers)
@@ -99,13 +100,20 @@ data CombinationResponse is Json {
   recommended: Bool,
   total: Money,
   invoices: List<InvoiceResponse>,
+  forecasts: List<Forecast>,
 }
+
+type Growths = List<Growth> where it.size <= 20
+data WantedForecasts is http.Query { growth: Growths = [] }
+
+const usual_growths: List<Growth> = [-50, -25, -10, 10, 25, 50, 100]
 
 fn show_combination(
   caller: SignedIn<Text>,
   request: Request,
   id: Str,
   rank: Size,
+  wanted: WantedForecasts,
 ) -> CombinationResponse {
   chosen = choose(caller, request, id, rank)
   replayed = chosen.replay()
@@ -113,11 +121,17 @@ fn show_combination(
     InvoiceResponse { carrier: chosen.carriers[i], invoice: Flat(replayed.invoices[i]) }
   })
 
+  growths = if wanted.growth.is_empty() { usual_growths } else { wanted.growth }
+  forecasts = request.compute(() => {
+    growths.map(percent => growth.forecast(chosen.tariffs, chosen.traffic, percent))
+  })
+
   CombinationResponse {
     rank,
     recommended: chosen.combination.is_recommended,
     total: replayed.total,
     invoices,
+    forecasts,
   }
 }
 

@@ -17,6 +17,9 @@ pub fn peak(demand: [Mbps]) -> Mbps {
 
 expect peak([3, 9, 4]) == 9
 
+// A change in traffic, in percent.
+pub type Growth = Int where -100 <= it <= 1000
+
 // Traffic that's ready to be steered.
 pub type Month {
   pub readonly demand: List<Size>,
@@ -24,14 +27,16 @@ pub type Month {
   pub readonly falling_demand: List<Size>,  // Their demand, in that order.
 }
 
-pub fn Month.new(samples: [Mbps]) -> Month {
+// Scales each sample by `growth`, and rounds it up to a whole Mbps.
+pub fn Month.new(samples: [Mbps], growth: Growth = 0) -> Month {
   claim result.demand.size == samples.size
-  claim every at, mbps in samples { result.demand[at] == mbps }
+  claim every at, mbps in samples { 0 <= result.demand[at] * 100 - mbps * (100 + growth) < 100 }
 
   var positions = List<Size>.filled_by(samples.size, at => at)
   positions.sort_by_int(at => -samples[at])
-  demand = samples.map(mbps => Size(mbps))
+  demand = samples.map(mbps => Size((mbps * (100 + growth)).ceil_div(100)))
   Month { demand, busiest_first: positions, falling_demand: positions.map(at => demand[at]) }
 }
 
 expect Month.new([3, 9, 4, 9]).busiest_first == [1, 3, 2, 0]
+expect Month.new([0, 1, 10], growth: 10).demand == [0, 2, 11]

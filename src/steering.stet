@@ -45,7 +45,7 @@ pub fn cheapest_plan(tariffs: [Tariff], month: Month, max_cuts: Size = usual_cut
   for _ in 0..max_cuts {
     region = search.regions.pop(is_cheaper) else break
     if region.floor.cost >= search.best_cost { break }
-    search.repair(region.floor.levels)
+    search.repair(region.floor)
     search.cut(region)
   }
 
@@ -98,11 +98,16 @@ fn Search.cut(edit self, region: Region) {
 
 // Tries raising each level alone until the bursts are covered, so that there's a good plan in hand
 // whenever the search stops.
-fn Search.repair(edit self, levels: [Mbps]) {
+fn Search.repair(edit self, floor: Priced) {
+  levels = floor.levels
   for i, tariff in @tariffs {
-    if not @may_cover(with_level(levels, i, tariff.capacity_mbps)) { continue }
-    level =
-      least(levels[i], tariff.capacity_mbps, tried => @may_cover(with_level(levels, i, tried)))
+    // Most raises can't beat the best plan, and one try at the highest that would rules them out.
+    budget = @best_cost - floor.cost + tariff.unrounded_cost(levels[i])
+    too_dear =
+      least(levels[i], tariff.capacity_mbps + 1, tried => tariff.unrounded_cost(tried) >= budget)
+    if too_dear == levels[i] or not @may_cover(with_level(levels, i, too_dear - 1)) { continue }
+
+    level = least(levels[i], too_dear - 1, tried => @may_cover(with_level(levels, i, tried)))
     raised = with_level(levels, i, level)
     _ = @offer(Priced { cost: cost_of(@tariffs, raised), levels: raised })
   }
@@ -114,7 +119,8 @@ fn with_level(levels: [Mbps], carrier: Size, level: Mbps) -> List<Mbps> {
   changed
 }
 
-// The least number from `from` to `to` that passes, if `to` does and none fails after one passes.
+// The least number from `from` on that passes, or `to` if none before it does. Once one passes, all
+// of the later ones have to.
 fn least(from: Int, to: Int, passes: fn(Int) -> Bool) -> Int {
   var low = from, high = to
   while low < high {

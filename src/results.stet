@@ -15,8 +15,12 @@ import ./traffic { Growth, Mbps, Month, Samples }
 pub fn add_routes(edit router: http.Router<Text>) {
   router.read("GET /tenders/:id/offers", list_offers)
   router.read("GET /tenders/:id/combinations", list_combinations)
-  router.read("GET /tenders/:id/combinations/:rank", show_combination)
   router.read("GET /tenders/:id/combinations/:rank/schedule", show_schedule)
+
+  // Each forecast is a search of its own, and twenty hard ones can pass the usual limit.
+  router.with(http.Options { slow: :cut }, group => {
+    group.read("GET /tenders/:id/combinations/:rank", show_combination)
+  })
 }
 
 data OfferResponse is Json { carrier: Text, tariff: Tariff }

@@ -1,0 +1,138 @@
+#!/usr/bin/env python3
+"""Runs the largest tender through the built server, kills the server during the replay, and checks
+the results against the tariffs with Python's own arithmetic.
+
+It needs the program's path in PROGRAM, a free port in PORT and that port's address in URL.
+"""
+import json
+import math
+import os
+import random
+import subprocess
+import time
+import urllib.request
+from datetime import datetime, timedelta, timezone
+from decimal import ROUND_HALF_UP, Decimal
+
+INTERVALS, CARRIERS, TIERS, PEAK = 8928, 16, 10, 1_000_000_000
+
+
+def start():
+    server = subprocess.Popen([os.environ["PROGRAM"]], stdout=subprocess.PIPE)
+    assert server.stdout.readline(), "the server didn't start"
+    return server
+
+
+def call(token, method, path, body=None):
+    headers = {"content-type": "application/json"}
+    if token:
+        headers["authorization"] = f"Bearer {token}"
+    data = None if body is None else json.dumps(body, indent=4).encode()
+    request = urllib.request.Request(os.environ["URL"] + path, data, headers, method=method)
+    with urllib.request.urlopen(request, timeout=60) as reply:
+        return json.loads(reply.read() or "null", parse_float=Decimal)
+
+
+def join(name):
+    return call(None, "POST", "/join", {"name": name, "password": "a long password"})["token"]
+
+
+def make_traffic(rng):
+    shape = [
+        1.2 + 0.6 * math.sin(at * math.tau / 288) + 0.2 * rng.random()
+        + (2 * rng.random() if rng.random() < 0.03 else 0)
+        for at in range(INTERVALS)
+    ]
+    top = max(shape)
+    return [round(PEAK * value / top) for value in shape]
+
+
+def make_tariff(rng):
+    """Tight capacity and rising tiers make the search work hardest."""
+    capacity = rng.randrange(PEAK // 4, PEAK * 2 // 5)
+    price = rng.randrange(3000, 4000)
+    return {
+        "capacity_mbps": capacity,
+        "commit_mbps": rng.randrange(capacity // 20),
+        "unbilled_percent": rng.choice([5, 7.5, 10, 25]),
+        "tiers": [
+            {"from_mbps": i * capacity // TIERS, "price_per_mbps": (price + 137 * i) / 10_000}
+            for i in range(TIERS)
+        ],
+    }
+
+
+def bill(tariff, loads):
+    unbilled = int(len(loads) * Decimal(str(tariff["unbilled_percent"])) / 100)
+    left = max(sorted(loads, reverse=True)[unbilled], tariff["commit_mbps"])
+    total = 0
+    for tier in reversed(tariff["tiers"]):
+        mbps = max(left - tier["from_mbps"], 0)
+        amount = mbps * Decimal(str(tier["price_per_mbps"]))
+        total += amount.quantize(Decimal("0.01"), ROUND_HALF_UP)
+        left -= mbps
+    return total
+
+
+def check_combination(buyer, path, ranked, traffic, tariffs):
+    path = f"{path}/combinations/{ranked['rank']}"
+    growths = "&".join(f"growth={percent}" for percent in range(0, -40, -2))
+    shown, schedule = call(buyer, "GET", f"{path}?{growths}"), call(buyer, "GET", f"{path}/schedule")
+    assert schedule["carriers"] == ranked["carriers"] == [it["carrier"] for it in shown["invoices"]]
+    assert [sum(row) for row in schedule["loads_mbps"]] == traffic
+    for invoice, loads in zip(shown["invoices"], zip(*schedule["loads_mbps"])):
+        tariff = tariffs[invoice["carrier"]]
+        assert 0 <= min(loads) and max(loads) <= tariff["capacity_mbps"]
+        assert invoice["total"] == bill(tariff, loads)
+    total = sum(invoice["total"] for invoice in shown["invoices"])
+    assert total == shown["total"] == ranked["total"] == shown["forecasts"][0]["total"]
+
+
+def main():
+    rng = random.Random(1)
+    traffic = make_traffic(rng)
+    tariffs = {f"carrier{i}": make_tariff(rng) for i in range(CARRIERS)}
+    server = start()
+    try:
+        buyer, tokens = join("buyer"), {name: join(name) for name in tariffs}
+        closes_at = datetime.now(timezone.utc) + timedelta(seconds=8)
+        path = "/tenders/" + call(buyer, "POST", "/tenders", {
+            "title": "The largest tender",
+            "closes_at": closes_at.isoformat(),
+            "max_carriers": 4,
+            "traffic_mbps": traffic,
+        })["id"]
+        for name, tariff in tariffs.items():
+            call(buyer, "POST", f"{path}/carriers", {"name": name})
+            call(tokens[name], "PUT", f"{path}/tariff", tariff)
+
+        while call(buyer, "GET", path)["status"] == "open":
+            time.sleep(0.1)
+        server.kill()
+        server.wait()
+        server = start()
+        began = time.monotonic()
+        while call(buyer, "GET", path)["status"] != "ranked":
+            assert time.monotonic() - began < 240, "the tender wasn't ranked"
+            time.sleep(0.1)
+        print(f"ranked in {time.monotonic() - began:.1f} s")
+
+        ranking = []
+        while page := call(buyer, "GET", f"{path}/combinations?limit=200&offset={len(ranking)}")["combinations"]:
+            ranking += page
+        assert sum(len(it["carriers"]) == 4 for it in ranking) == math.comb(CARRIERS, 4)
+        assert ranking[0]["recommended"] and not ranking[-1]["recommended"]
+        assert ranking == sorted(ranking, key=lambda it: (not it["recommended"], it["total"]))
+        for ranked in ranking:
+            capacities = [tariffs[name]["capacity_mbps"] for name in ranked["carriers"]]
+            assert ranked["recommended"] == (sum(capacities) - max(capacities) >= max(traffic))
+        for ranked in ranking[::200] + ranking[-1:]:
+            check_combination(buyer, path, ranked, traffic, tariffs)
+
+        server.terminate()
+        assert server.wait(20) == 0, "the server didn't stop cleanly"
+    finally:
+        server.kill()
+
+
+main()

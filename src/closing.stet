@@ -32,6 +32,7 @@ pub fn add_work(edit router: http.Router<Text>) {
 // The closing is saved, so setting the clock back can't reopen a tender whose tariffs were seen.
 fn close(edit state: State, edit tx: Tx, id: Str) {
   var tender = state.tenders.get(id) else panic("a row that's due is there")
+  if tender.status != :open or tx.now < tender.terms.closes_at { panic("the tender isn't due") }
   tender.status = :replaying
   Replays {}.add(edit tx, tender.buyer, id)
   state.tenders.put(id, tender)
@@ -50,6 +51,7 @@ pub fn rank_tender(job: jobs.Job<Text>) -> Results? {
 fn save(edit state: State, edit _tx: Tx, id: Text, answer: Results?) {
   results = answer else return
   var tender = state.tenders.get(id) else return  // It was deleted during the replay.
+  if tender.status != :replaying { panic("a tender has one job, which is added at closing") }
   tender.status = :ranked
   state.results.insert(id, Private(tender.buyer, results))
   state.tenders.put(id, tender)

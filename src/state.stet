@@ -99,7 +99,7 @@ pub State is saved_state.Stored {
   keeps_jobs = true
 
   // This runs after every change, whichever route or job made it. If a rule is broken, nothing is
-  // saved.
+  // saved. Each `keeps_rule` is also proved never to be broken.
   fn rules(before: State, after: State, edit tx: Tx) {
     // A new table won't compile until it's listed here.
     State { tenders, traffic, invitations, tariffs, results } = after
@@ -110,10 +110,11 @@ pub State is saved_state.Stored {
       (none, none) => true
     })
 
-    tx.guard_rule(
+    kept_terms_are_fixed = tx.keeps_rule(
       "only its buyer adds or removes a tender, and its terms are fixed",
       terms_are_fixed,
     )
+    proved require kept_terms_are_fixed
 
     closes_in_order = tenders.all_changes(before.tenders, (id, was, now) => {
       tender = now else return true
@@ -124,45 +125,64 @@ pub State is saved_state.Stored {
       }
     })
 
-    tx.guard_rule(
+    kept_closes_in_order = tx.keeps_rule(
       "a tender closes no sooner than its deadline, and is then ranked",
       closes_in_order,
     )
+    proved require kept_closes_in_order
 
     ranked_once = results.all_changes(before.results, (id, was, row) => {
       tender = tenders.get(id) else return row is none
       was is none and tender.status == :ranked and row?.owner == some(tender.buyer)
     })
 
-    tx.guard_rule("results are the buyer's, and are saved once, after closing", ranked_once)
+    kept_ranked_once =
+      tx.keeps_rule("results are the buyer's, and are saved once, after closing", ranked_once)
+    proved require kept_ranked_once
 
     traffic_is_fixed = traffic.all_changes(before.traffic, (id, _, row) => match row {
       some(added) => not before.tenders.has(id) and tenders.get(id)?.buyer == some(added.owner)
       none => not tenders.has(id)
     })
 
-    tx.guard_rule("traffic is the buyer's, and comes and goes with its tender", traffic_is_fixed)
+    kept_traffic_is_fixed =
+      tx.keeps_rule("traffic is the buyer's, and comes and goes with its tender", traffic_is_fixed)
+    proved require kept_traffic_is_fixed
 
     invited_in_time = invitations.all_changes(before.invitations, ((id, carrier), _, row) => {
       tender = tenders.get(id) else return row is none
       tender.is_open(tx.now) and tx.user_id == if row is none { carrier } else { tender.buyer }
     })
 
-    tx.guard_rule("a buyer invites and a carrier leaves, while the tender is open", invited_in_time)
+    kept_invited_in_time = tx.keeps_rule(
+      "a buyer invites and a carrier leaves, while the tender is open",
+      invited_in_time,
+    )
+    proved require kept_invited_in_time
 
     sealed_in_time = tariffs.all_changes(before.tariffs, ((id, carrier), _, row) => {
       tender = tenders.get(id) else return row is none
-      tender.is_open(tx.now) and tx.user_id == carrier
+
+      // This doesn't call `is_open`, so that a slip there can't loosen the rule too.
+      tender.status == :open and tx.now < tender.terms.closes_at and tx.user_id == carrier
     })
 
-    tx.guard_rule("only its carrier changes a tariff, while the tender is open", sealed_in_time)
+    kept_sealed_in_time =
+      tx.keeps_rule("only its carrier changes a tariff, while the tender is open", sealed_in_time)
+    proved require kept_sealed_in_time
 
-    sealed_by_invitee = tariffs.all_changes(before.tariffs, (key, _, row) => {
+    stays_invited = invitations.all_changes(before.invitations, (key, _, row) => {
+      row is not none or not tariffs.has(key)
+    })
+
+    sealed_by_invitee = stays_invited and tariffs.all_changes(before.tariffs, (key, _, row) => {
       sealed = row else return true
       sealed.owner == key.1 and invitations.has(key)
     })
 
-    tx.guard_rule("a tariff belongs to a carrier that's invited", sealed_by_invitee)
+    kept_sealed_by_invitee =
+      tx.keeps_rule("a tariff belongs to a carrier that's invited", sealed_by_invitee)
+    proved require kept_sealed_by_invitee
 
     tx.guard_rule(
       "a tender's invitations are within the quota",

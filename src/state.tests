@@ -90,8 +90,10 @@ test "a buyer invites and a carrier leaves, while the tender is open" {
   (user, now) = (each("ann", "bo", "cy"), each(in_time, deadline))
   expect open_state().allows(user, now, state => state.invite("bo"))
     == (user == "ann" and now == in_time)
-  expect open_state().allows(user, now, state => state.invitations.remove(("t", "cy")))
-    == (user == "cy" and now == in_time)
+  expect open_state().allows(user, now, state => {
+    state.invitations.remove(("t", "cy"))
+    state.tariffs.remove(("t", "cy"))
+  }) == (user == "cy" and now == in_time)
 }
 
 test "only its carrier changes a tariff, while the tender is open" {
@@ -104,6 +106,8 @@ test "only its carrier changes a tariff, while the tender is open" {
 }
 
 test "a tariff belongs to a carrier that's invited" {
+  expect not open_state().allows("cy", in_time, state => state.invitations.remove(("t", "cy")))
+
   (user, owner) = each(("bo", "bo"), ("cy", "ann"))
   expect not open_state()
     .allows(user, in_time, state => { state.tariffs.put(("t", user), Private(owner, flat(10, 1))) })

@@ -371,3 +371,29 @@ test "an old session needs the password to delete the account" with scenarios {
     expect ann.call("DELETE", "/me", `{"password":"ann password"}`).status() == 204
   })
 }
+
+test "a carrier that deletes its account leaves open tenders, and stays in closed ones"
+    with scenarios {
+  with_server(() => {
+    ann = sign_up("ann")
+    (closed, open) = (open_tender(ann, closes_in: 1m), open_tender(ann))
+    cy = enter(ann, closed, "cy", flat(1000, 2))
+    expect invite(ann, open, "cy").status() == 201 and seal(cy, open, flat(1000, 2)).status() == 204
+    wait_for_results(ann, closed, 1m)
+    expect cy.delete("/me").status() == 204
+
+    wait_for_results(ann, open)
+    expect ann.get("{open}/offers").int_at("offers.size") == 0
+    expect ann.get("{closed}/combinations/1").text_at("invoices.0.carrier") == "cy"
+  })
+}
+
+test "invitations sent at the same time stop at the quota" with scenarios {
+  with_server(() => {
+    ann = sign_up("ann")
+    path = open_tender(ann)
+    for i in 0..18 { _ = sign_up("carrier{i}") }
+    statuses = tasks.map_index(18, i => invite(ann, path, "carrier{i}").status())
+    expect statuses.count(it => it == 201) == 16 and statuses.count(it => it == 409) == 2
+  })
+}

@@ -22,3 +22,11 @@
 - A buyer may invite their own account, as to enter a contract that they already have.
 - Deleting an account deletes its tenders, and takes it out of others' tenders that are still open.
   A tender that has closed keeps the carrier's name and tariff.
+- A tender's terms and traffic can't be changed, it can't be closed early, and an invitation can't be
+  taken back. The buyer can delete the tender at any time, and its tariffs go with it.
+- A tariff that arrives at the very moment of `closes_at` is too late. That time is rounded down to a
+  whole millisecond.
+- The traffic that's given counts as the whole month, however few samples it has.
+- Combinations of the same cost are ranked by the fewest carriers, and then by the carriers' names.
+- Invoices and the ranking are for a month in which no carrier is down.
+- Every price in a tender is in one currency, which the service doesn't name.

@@ -1,4 +1,101 @@
 # Bandwidth Tender Replay
 
-An HTTP service that compares carriers' sealed bandwidth tariffs by replaying a month of traffic.
-SPEC.md describes it, and NOTES.md lists its rules.
+An HTTP service that compares carriers' sealed bandwidth tariffs. A buyer opens a tender with a month
+of traffic, and invites carriers, who each seal a tariff. At the deadline the service replays the
+month through every small combination of them, steering bursts into their unbilled intervals. The
+buyer gets a ranking, sample invoices, and the cost if traffic grows or shrinks.
+
+## Running it
+
+    stet build
+    tmp/main
+
+It listens on `HOST` and `PORT` (127.0.0.1:8080), and keeps its data in the folder `DATA` (data/).
+This runs a tender that closes in ten seconds:
+
+```sh
+api() { curl -s "127.0.0.1:8080$2" -H "Authorization: Bearer $1" "${@:3}"; }
+field() { python3 -c "import json, sys; print(json.load(sys.stdin)['$1'])"; }
+join() { curl -s 127.0.0.1:8080/join --json '{"name": "'$1'", "password": "a long password"}' | field token; }
+buyer=$(join cdn) north=$(join north) south=$(join south)
+
+tender=/tenders/$(api $buyer /tenders --json '{"title": "March transit",
+  "closes_at": "'$(date -u -d '10 seconds' +%FT%TZ)'", "traffic_mbps": [100, 900, 40, 1000]}' | field id)
+api $buyer $tender/carriers --json '{"name": "north"}'
+api $buyer $tender/carriers --json '{"name": "south"}'
+
+api $north $tender/tariff -X PUT --json '{"capacity_mbps": 1000, "commit_mbps": 10,
+  "unbilled_percent": 25, "tiers": [{"from_mbps": 0, "price_per_mbps": 2}]}'
+api $south $tender/tariff -X PUT --json '{"capacity_mbps": 1000, "commit_mbps": 0, "unbilled_percent": 25,
+  "tiers": [{"from_mbps": 0, "price_per_mbps": 0.5}, {"from_mbps": 45, "price_per_mbps": 0.085}]}'
+
+sleep 11
+api $buyer $tender/combinations                  # both together cost 46.33, and south alone 95.18
+api $buyer "$tender/combinations/1?growth=50"    # the invoices, and the cost of 50% more traffic
+```
+
+## Routes
+
+| Route | Who | What |
+|-|-|-|
+| `POST /join`, `POST /login` | anyone | Take `name` and `password`, and give a `token`. Any account can be a buyer or a carrier |
+| `POST /logout`, `DELETE /me` | an account | End the session, or delete the account, which needs `password` ten minutes after logging in |
+| `POST /tenders` | a buyer | Takes `title`, `closes_at`, `traffic_mbps` and `max_carriers` (2 to 4, or else 3) |
+| `GET /tenders` | a buyer | Their tenders |
+| `GET /invitations` | a carrier | The tenders that they're invited to. Takes `limit`, and `from`, which is the last page's `next` |
+| `GET /tenders/:id` | both | The terms, the peak, and the `status`: `open`, `replaying` or `ranked` |
+| `DELETE /tenders/:id` | the buyer | Deletes the tender and all that's in it |
+| `GET /tenders/:id/traffic` | the buyer | The samples |
+| `POST`, `GET /tenders/:id/carriers` | the buyer | Invite an account by `name`, or see who's invited and who has sealed |
+| `PUT`, `GET`, `DELETE /tenders/:id/tariff` | a carrier | Seal or replace, read, or withdraw their own tariff |
+| `GET /tenders/:id/offers` | the buyer | The tariffs, once the tender is ranked |
+| `GET /tenders/:id/combinations` | the buyer | The ranking. Takes `offset` and `limit` |
+| `GET /tenders/:id/combinations/:rank` | the buyer | Invoices and forecasts. Takes up to 20 `growth` percentages, from -100 to 1000 |
+| `GET /tenders/:id/combinations/:rank/schedule` | the buyer | Each carrier's load in each interval |
+
+A refusal has an `error` code and a `message`. What isn't yours gets 404, and a change after the
+deadline or a read of results before the ranking gets 409. `GET /healthz` is for a readiness check.
+
+A buyer may keep 100 tenders. Each has up to 16 carriers and 8,928 samples (31 days at five minutes)
+of up to 1,000,000,000 Mbps. A tariff has up to 10 tiers, with prices of up to 10,000 and four decimal
+places. A tender at all of those limits, with hard tariffs, was ranked in about 20 seconds.
+
+## How it bills and ranks
+
+- **An invoice** drops the carrier's busiest `unbilled_percent` of intervals, rounded down to a whole
+  number of them. It bills the highest load that's left, or `commit_mbps` if that's higher. Each Mbps
+  is priced by its own tier, and each tier's line is rounded to the nearest cent, with halves going up.
+- **The ranking** has every combination of up to `max_carriers` that can carry the peak. Those that
+  can still do so with any one carrier down are `recommended` and come first, cheapest first. The rest
+  follow for comparison, so rank 1 isn't recommended if `recommended_count` is 0.
+- **Steering** knows the whole month in advance, so a live router may do worse. It's a bounded search
+  on prices before rounding, so a total can be a little above the least that's possible.
+- **A forecast** scales each sample, rounds it up to a whole Mbps, and steers again under the same
+  tariffs. It says whether an outage can still be survived. Its `total` is null if the traffic doesn't fit.
+
+## What's proved
+
+- In every interval of a replay, the loads add up exactly to the demand, and each is within its
+  carrier's capacity, whatever the search came up with.
+- Each invoice of a replay follows its carrier's tariff to the cent, for that carrier's loads, and the
+  replay's total is the sum of its invoices.
+- A ranked combination is recommended exactly when it can carry every interval with any one carrier
+  down. No carrier is in it twice. The recommended ones come first, and each kind is in order of total.
+- A stored tariff is only read for its own carrier, or by the job that ranks a tender that has closed.
+  Stored traffic and results are only read for their buyer, or the traffic by that job. This trusts sign-in.
+- Only its carrier changes a tariff, and only before the deadline, except that it's deleted with its
+  tender. A tender's terms and traffic never change, it never closes early or reopens, and its results
+  are never replaced. These are checked again at every change.
+
+## What's only tested
+
+- That steering is cheap. On small months, up to three carriers cost exactly the least that any routing
+  could, and four rarely miss a way to hide their bursts. On full months, a search ten times as long
+  saved under 0.2%.
+- That no combination is missing from the ranking, and that each one's total is that of its invoices.
+- That the routes give the right tender's traffic and tariffs to the proved code, and send its answers
+  under the right names. test/largest.py checks the built server's answers with arithmetic of its own.
+- The forecasts, the quotas, who may see a tender's terms and carriers, and that no reply before closing
+  gives a tariff away.
+- That a tender does get ranked, with every tariff that was acknowledged, through crashes, disk faults
+  and races with the deadline.

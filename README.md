@@ -90,8 +90,9 @@ places. A tender at all of those limits, with hard tariffs, was ranked in about 
 ## What's only tested
 
 - That steering is cheap. On small months, up to three carriers cost exactly the least that any routing
-  could, and four rarely miss a way to hide their bursts. On full months, a search ten times as long
-  saved under 0.2%.
+  could, and four rarely miss a way to hide their bursts. On larger ones, a search ten times as long
+  saved under 0.2% where prices were close, and under 1% where they were very unequal. That's no
+  guarantee: in a wider trial by hand, with four carriers and tight capacity, it once saved 1.4%.
 - That no combination is missing from the ranking, and that each one's total is that of its invoices.
 - That the routes give the right tender's traffic and tariffs to the proved code, and send its answers
   under the right names. test/largest.py checks the built server's answers with arithmetic of its own.

@@ -6,7 +6,7 @@
 // that base as cheaply as the tiers allow. Nothing in the region costs less. If those levels really
 // cover the bursts, the region is done, and otherwise it's cut in two.
 import ./bursts { Allowance }
-import ./replay { Plan }
+import ./replay { Burst, Plan }
 import ./tariff { Tariff }
 import ./traffic { Mbps, Month }
 
@@ -69,21 +69,66 @@ fn Search.may_cover(self, levels: [Mbps]) -> Bool {
   @allowance.may_cover(total(levels), @headrooms(levels))
 }
 
+fn Search.cover(self, levels: [Mbps]) -> List<Burst>? {
+  @allowance.cover(total(levels), @headrooms(levels))
+}
+
 // Keeps these levels if they're the best so far. Returns false if they're cheaper but don't work.
-fn Search.offer(edit self, offered: Priced) -> Bool {
-  if offered.cost >= @best_cost { return true }
-  bursts = @allowance.cover(total(offered.levels), @headrooms(offered.levels)) else return false
-  @best = Plan { levels: offered.levels, bursts }
-  @best_cost = offered.cost
+fn Search.keep(edit self, levels: [Mbps]) -> Bool {
+  cost = cost_of(@tariffs, levels)
+  if cost >= @best_cost { return true }
+  bursts = @cover(levels) else return false
+  @best = Plan { levels: copy levels, bursts }
+  @best_cost = cost
   true
 }
 
-fn Search.explore(edit self, take low: List<Mbps>, take high: List<Mbps>) {
+// Like `keep`, but if they work it also tries them with each level as low as it can go.
+fn Search.offer(edit self, levels: [Mbps]) -> Bool {
+  if not @keep(levels) { return false }
+  var lowered = copy levels
+  for i, tariff in @tariffs {
+    // `may_cover` can be too hopeful about four carriers, so this asks for a real cover.
+    level = least(
+      tariff.commit_mbps,
+      lowered[i],
+      tried => @cover(with_level(lowered, i, tried)) is not none,
+    )
+    lowered[i] = level
+  }
+
+  _ = @keep(lowered)
+  true
+}
+
+// How high one carrier's level can go while these levels still beat the best plan.
+fn Search.affordable(self, priced: Priced, carrier: Size) -> Mbps {
+  require priced.cost < @best_cost
+
+  (tariff, level) = (@tariffs[carrier], priced.levels[carrier])
+  budget = @best_cost - priced.cost + tariff.unrounded_cost(level)
+  least(level, tariff.capacity_mbps + 1, tried => tariff.unrounded_cost(tried) >= budget) - 1
+}
+
+// How low one carrier's level can go, down to `low`, while these levels may still cover the bursts.
+fn Search.needed(self, levels: [Mbps], carrier: Size, low: Mbps) -> Mbps {
+  if @may_cover(with_level(levels, carrier, low)) { return low }
+  least(low, levels[carrier], tried => @may_cover(with_level(levels, carrier, tried)))
+}
+
+// Trims a region to the levels that could improve on the best plan, and then bounds its cost.
+fn Search.explore(edit self, from: [Mbps], to: [Mbps]) {
+  cheapest = Priced { levels: copy from, cost: cost_of(@tariffs, from) }
+  if cheapest.cost >= @best_cost { return }
+  high = List<Mbps>.filled_by(to.size, i => min(to[i], @affordable(cheapest, i)))
   if not @may_cover(high) { return }
+  low = List<Mbps>.filled_by(from.size, i => @needed(high, i, from[i]))
+
   headrooms = @headrooms(low)
   base = least(total(low), total(high), tried => @allowance.may_cover(tried, headrooms))
   floor = cheapest_split(@tariffs, base, low, high)
-  if not @offer(floor) { @regions.push(Region { low, high, floor }, is_cheaper) }
+  if floor.cost >= @best_cost or @offer(floor.levels) { return }
+  @regions.push(Region { low, high, floor }, is_cheaper)
 }
 
 // Cuts at the carrier whose headroom was overstated the most.
@@ -99,17 +144,11 @@ fn Search.cut(edit self, region: Region) {
 // Tries raising each level alone until the bursts are covered, so that there's a good plan in hand
 // whenever the search stops.
 fn Search.repair(edit self, floor: Priced) {
-  levels = floor.levels
-  for i, tariff in @tariffs {
-    // Most raises can't beat the best plan, and one try at the highest that would rules them out.
-    budget = @best_cost - floor.cost + tariff.unrounded_cost(levels[i])
-    too_dear =
-      least(levels[i], tariff.capacity_mbps + 1, tried => tariff.unrounded_cost(tried) >= budget)
-    if too_dear == levels[i] or not @may_cover(with_level(levels, i, too_dear - 1)) { continue }
-
-    level = least(levels[i], too_dear - 1, tried => @may_cover(with_level(levels, i, tried)))
-    raised = with_level(levels, i, level)
-    _ = @offer(Priced { cost: cost_of(@tariffs, raised), levels: raised })
+  for i, level in floor.levels {
+    if floor.cost >= @best_cost { return }
+    highest = with_level(floor.levels, i, @affordable(floor, i))
+    if not @may_cover(highest) { continue }
+    _ = @offer(with_level(highest, i, @needed(highest, i, level)))
   }
 }
 

@@ -28,6 +28,14 @@ test "a dear carrier takes some base traffic when its bursts alone aren't enough
   expect cost(tariffs, [200, 120, 10, 10]) == 160
 }
 
+test "each carrier is billed just what the other's burst leaves over" {
+  tariffs = [
+    flat(1000, 2, unbilled: 25, commit: 10),
+    tiered(1000, [(0, 0.5), (45, 0.085)], unbilled: 25),
+  ]
+  expect cost(tariffs, [150, 1350, 60, 1500]) == 761.18  // for 350 Mbps and 500
+}
+
 test "a month with no traffic costs the commitments" {
   expect cost([flat(0, 1), flat(9, 2, commit: 4)], [0, 0]) == 8
 }
@@ -110,4 +118,18 @@ test "in a full month, a plan is billed as planned, and a longer search saves un
 
   longer = cheapest_plan(tariffs, month, max_cuts: 10 * usual_cuts)
   expect cost_of(tariffs, plan.levels) * 1000 < cost_of(tariffs, longer.levels) * 1002
+}
+
+test "with very unequal prices, a longer search saves nothing for two carriers, and else under 1%" {
+  var rng = random.new(u64(each(0..30)))
+  month = Month.new(List<Mbps>.filled_by(12, _ => rng.below(1_000_000)))
+  size = each(2..5)
+  tariffs = List.filled_by(size, _ => {
+    capacity = month.falling_demand[0] / size + 1 + rng.below(150_000)
+    flat(capacity, tariff.Rate.units(100 << rng.below(7)), tariff.Percent(10 + rng.below(30)))
+  })
+
+  usual = cost_of(tariffs, cheapest_plan(tariffs, month).levels)
+  longer = cost_of(tariffs, cheapest_plan(tariffs, month, max_cuts: 10 * usual_cuts).levels)
+  expect usual == longer or (size > 2 and usual * 100 < longer * 101)
 }

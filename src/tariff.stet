@@ -84,6 +84,7 @@ fn usage(loads: [Mbps], free: Size) -> Mbps {
   var low: Mbps = 0, high: Mbps = max_mbps
   while low < high {
     invariant low <= high and loads.count(load => load > high) <= free
+
     // Anything below `low` would leave too many intervals above it.
     invariant low == 0 or loads.count(load => load > low - 1) > free
 

@@ -40,36 +40,85 @@ pub fn survives_outage(tariffs: [Tariff], month: Month) -> Bool {
   tariffs.all(down => month.demand.all(mbps => mbps <= capacity - down.capacity_mbps))
 }
 
-// The members are different offers, so that no carrier stands in for itself.
-spec fn is_choice(members: [Size], offer_count: Int) -> Bool {
-  every member in members { member < offer_count }
-    and every i in 1..members.size { members[i - 1] < members[i] }
+// The members are different offers, so that no carrier stands in for itself. They're in order, so
+// each set of carriers is written in just one way.
+pub spec fn is_choice(members: [Size], offer_count: Int) -> Bool {
+  every member in members { member < offer_count } and every j in 0..members.size {
+    every i in 0..j { members[i] < members[j] }
+  }
 }
 
 // Every choice of up to `max_size` offers, including the empty one.
 fn choices(offer_count: Size, max_size: Size) -> List<List<Size>> {
-  claim every members in result { is_choice(members, offer_count) }
+  claim every members in result { is_choice(members, offer_count) and members.size <= max_size }
+  claim every members: List<Size> {
+    if is_choice(members, offer_count) and members.size <= max_size { result.has(members) }
+  }
+
+  claim result.all_distinct(members => members)
 
   var found: List<List<Size>> = [[]]
   for offer in 0..offer_count {
-    invariant every members in found { is_choice(members, offer) }
+    invariant every members in found { is_choice(members, offer) and members.size <= max_size }
+    invariant every members: List<Size> {
+      if is_choice(members, offer) and members.size <= max_size { found.has(members) }
+    }
 
-    found.append(found.filter(members => members.size < max_size).map(members => members + [offer]))
+    invariant found.all_distinct(members => members)
+
+    longer = found.filter(members => members.size < max_size).map(members => members + [offer])
+    prove every members: List<Size> {
+      if is_choice(members, offer + 1) and members.size <= max_size {
+        found.has(members) or longer.has(members)
+      }
+    } by {
+      if members.last() == some(offer) {
+        spec rest = members[..members.size - 1]
+        prove is_choice(rest, offer)
+        prove found.has(rest)
+        prove members == rest + [offer]
+      } else {
+        prove is_choice(members, offer)
+      }
+    }
+
+    found.append(longer)
   }
 
   found
 }
 
-spec fn is_judged_rightly(combination: Combination, offers: [Offer], demand: [Size]) -> Bool {
-  is_choice(combination.members, offers.size)
+// These carriers can carry every interval while they're all up.
+pub spec fn is_workable(members: [Size], offers: [Offer], demand: [Size]) -> Bool {
+  is_choice(members, offers.size)
+    and members.size >= 1
+    and replay.has_room(members.map(member => offers[member].tariff), demand)
+}
+
+pub spec fn is_judged_rightly(combination: Combination, offers: [Offer], demand: [Size]) -> Bool {
+  is_workable(combination.members, offers, demand)
     and combination.is_recommended
       == has_room_without_any(combination.members.map(member => offers[member].tariff), demand)
+}
+
+// The plan is the one that the search finds, and the total is what a replay by that plan bills.
+pub spec fn is_priced_rightly(combination: Combination, offers: [Offer], month: Month) -> Bool {
+  tariffs = combination.members.map(member => offers[member].tariff)
+  steering.cheapest_plan(tariffs, month) returns _
+    and combination.plan == steering.cheapest_plan(tariffs, month)
+    and replay.run(tariffs, month, combination.plan) returns _
+    and combination.total == replay.run(tariffs, month, combination.plan).total
 }
 
 // Returns none if these carriers can't carry the peak even when they're all up.
 fn evaluate(offers: [Offer], members: [Size], month: Month) -> Combination? {
   proved require is_choice(members, offers.size)
-  claim if result is some(combination) { is_judged_rightly(combination, offers, month.demand) }
+  claim (result is not none) == is_workable(members, offers, month.demand)
+  claim if result is some(combination) {
+    combination.members == members and is_judged_rightly(combination, offers, month.demand)
+  }
+
+  claim if result is some(combination) { is_priced_rightly(combination, offers, month) }
 
   tariffs = tariffs_of(offers, members)
   if members.is_empty() or not replay.can_carry(tariffs, month) { return none }
@@ -85,21 +134,70 @@ fn evaluate(offers: [Offer], members: [Size], month: Month) -> Combination? {
 
 // The recommended combinations come first, and the cheapest first among each kind. A tie goes to
 // the one with fewer carriers, and then to the earlier offers.
-pub fn rank(offers: [Offer], month: Month, max_carriers: Size) -> List<Combination> {
-  claim every combination in result { is_judged_rightly(combination, offers, month.demand) }
-  claim every i in 1..result.size {
-    if result[i - 1].is_recommended == result[i].is_recommended {
-      result[i - 1].total <= result[i].total
+spec fn is_in_order(ranked: [Combination]) -> Bool {
+  every i in 1..ranked.size {
+    (a, b) = (ranked[i - 1], ranked[i])
+    if a.is_recommended != b.is_recommended {
+      a.is_recommended
     } else {
-      result[i - 1].is_recommended
+      a.total < b.total or (a.total == b.total and a.members.size <= b.members.size)
     }
   }
+}
 
+fn put_in_order(edit ranked: List<Combination>) {
+  claim is_permutation(ranked, old ranked) and is_in_order(ranked)
+  claim if (old ranked).all_distinct(it => it.members) { ranked.all_distinct(it => it.members) }
+
+  ranked.sort_by(it => (not it.is_recommended, it.total, it.members.size, it.members[..]))
+}
+
+// Each workable choice of up to `max_carriers` offers is ranked once, and nothing else is.
+pub spec fn is_ranking(
+  ranked: [Combination],
+  offers: [Offer],
+  month: Month,
+  max_carriers: Int,
+) -> Bool {
+  every it in ranked {
+    it.members.size <= max_carriers
+      and is_judged_rightly(it, offers, month.demand)
+      and is_priced_rightly(it, offers, month)
+  }
+    and every members: List<Size> {
+      if is_workable(members, offers, month.demand) and members.size <= max_carriers {
+        any it in ranked { it.members == members }
+      }
+    }
+    and ranked.all_distinct(it => it.members)
+    and is_in_order(ranked)
+}
+
+pub fn rank(offers: [Offer], month: Month, max_carriers: Size) -> List<Combination> {
+  claim is_ranking(result, offers, month, max_carriers)
+
+  candidates = choices(offers.size, max_carriers)
   var ranked = List<Combination>()
-  for members in choices(offers.size, max_carriers) {
+  for at, members in candidates {
+    invariant every it in ranked { candidates[..at].has(it.members) }
+    invariant ranked.all_distinct(it => it.members)
+    invariant every done in candidates[..at] {
+      if is_workable(done, offers, month.demand) {
+        any it in ranked { it.members == done }
+      }
+    }
+
     if evaluate(offers, members, month) is some(combination) { ranked.push(combination) }
   }
 
-  ranked.sort_by(it => (not it.is_recommended, it.total, it.members.size, it.members[..]))
+  put_in_order(edit ranked)
+
+  // Without this step, the proof needs a long search.
+  prove every members in candidates {
+    if is_workable(members, offers, month.demand) {
+      any it in ranked { it.members == members }
+    }
+  }
+
   ranked
 }

@@ -33,6 +33,15 @@ test "a tie goes to fewer carriers, and then to the earlier offers" {
 
 test "no offers give no combinations" { expect summary([], [0], 3) == [] }
 
+test "a full tender has every combination of up to its limit, and no larger one" {
+  max_carriers = each(2, 3, 4)
+  ranked = rank(offers_of(List.filled(16, flat(9, 1))), Month.new([5]), max_carriers)
+  for (size, ways) in [(1, 16), (2, 120), (3, 560), (4, 1820)] {
+    expect ranked.count(it => it.members.size == size)
+      == if size <= max_carriers { ways } else { 0 }
+  }
+}
+
 test "each combination that can carry the peak is ranked once, at its replay's total" (seed: u64) {
   var rng = random.new(seed)
   offers = offers_of(List.filled_by(6, _ => small_tariff(edit rng, 9)))

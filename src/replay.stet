@@ -24,8 +24,13 @@ pub data Replay {
   total: Money,
 }
 
+// Together, the carriers have room for every interval.
+pub spec fn has_room(tariffs: [Tariff], demand: [Size]) -> Bool {
+  every mbps in demand { mbps <= tariffs.sum(it => it.capacity_mbps) }
+}
+
 pub fn can_carry(tariffs: [Tariff], month: Month) -> Bool {
-  claim result == every demand in month.demand { demand <= tariffs.sum(it => it.capacity_mbps) }
+  claim result == has_room(tariffs, month.demand)
 
   capacity = tariffs.sum(it => Int(it.capacity_mbps))
   month.demand.all(demand => demand <= capacity)

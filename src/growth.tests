@@ -27,3 +27,8 @@ test "traffic can grow past the largest sample" {
   expect forecast(List.filled(4, flat(largest, 10_000)), [largest], 300).total == 40_000_000_000_000
   expect forecast(List.filled(4, flat(largest, 10_000)), [largest], 1000).total is none
 }
+
+test "a single carrier doesn't survive an outage, unless the traffic has gone" {
+  percent = each(-100, -99, 0, 1000)
+  expect forecast([flat(1000, 1)], [1], percent).survives_outage == (percent == -100)
+}

@@ -32,6 +32,11 @@ pub fn Month.new(samples: [Mbps], growth: Growth = 0) -> Month {
   claim result.demand.size == samples.size
   claim every at, mbps in samples { 0 <= result.demand[at] * 100 - mbps * (100 + growth) < 100 }
 
+  // The peak comes first.
+  claim result.falling_demand.size == samples.size
+  claim every mbps in result.falling_demand { result.demand.has(mbps) }
+  claim every mbps in result.demand { mbps <= result.falling_demand[0] }
+
   var positions = List<Size>.filled_by(samples.size, at => at)
   positions.sort_by_int(at => -samples[at])
   demand = samples.map(mbps => Size((mbps * (100 + growth)).ceil_div(100)))

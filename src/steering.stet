@@ -7,7 +7,7 @@
 // cover the bursts, the region is done, and otherwise it's cut in two.
 import ./bursts { Allowance }
 import ./replay { Burst, Plan }
-import ./tariff { Tariff }
+import ./tariff { Tariff, exact_cost }
 import ./traffic { Mbps, Month }
 
 // The search settles for its best plan so far after this many cuts. It's a count and not a time, so
@@ -53,6 +53,9 @@ pub fn cheapest_plan(tariffs: [Tariff], month: Month, max_cuts: Size = usual_cut
 }
 
 fn cost_of(tariffs: [Tariff], levels: [Mbps]) -> Int {
+  require levels.size == tariffs.size
+  claim result == range_list(0, tariffs.size).sum(i => exact_cost(tariffs[i], levels[i]))
+
   var cost = 0
   for i, tariff in tariffs { cost += tariff.unrounded_cost(levels[i]) }
 

@@ -139,11 +139,60 @@ pub fn Tariff.invoice(self, loads: [Mbps]) -> Invoice {
   Invoice { unbilled_intervals, usage_mbps, billed_mbps, lines, total }
 }
 
+// How many of the `billed` Mbps lie in tier i, times its price.
+spec fn tier_cost(tiers: [Tier], i: Int, billed: Int) -> Int {
+  tier = tiers.get(i) else return 0
+  below_next = if tiers.get(i + 1) is some(next) { min(billed, next.from_mbps) } else { billed }
+  (below_next - min(billed, tier.from_mbps)) * tier.price_per_mbps.units
+}
+
+// The tiers' price for the usage, or for the commitment if that's higher, with nothing rounded.
+pub spec fn exact_cost(tariff: Tariff, usage_mbps: Int) -> Int {
+  billed = max(usage_mbps, tariff.commit_mbps)
+  range_list(0, tariff.tiers.size).sum(i => tier_cost(tariff.tiers, i, billed))
+}
+
 // What a month at this usage costs before its lines are rounded, in hundredths of a cent.
 pub fn Tariff.unrounded_cost(self, usage_mbps: Mbps) -> Int {
+  claim result == exact_cost(self, usage_mbps)
+
   billed = max(usage_mbps, @commit_mbps)
   var cost = 0
-  for i, tier in @tiers { cost += @mbps_in_tier(i, billed) * tier.price_per_mbps.units }
+  for i, tier in @tiers {
+    invariant cost == range_list(0, i).sum(j => tier_cost(@tiers, j, billed))
+
+    cost += @mbps_in_tier(i, billed) * tier.price_per_mbps.units
+  }
 
   cost
+}
+
+// The search compares plans by `unrounded_cost`, and the buyer pays invoices. The two differ only
+// by rounding, which is at most half a cent for each tier.
+pub proof fn invoice_is_cost_rounded(invoice: Invoice, tariff: Tariff, loads: [Mbps]) {
+  require follows(invoice, tariff, loads)
+  claim (invoice.total.units * 100 - exact_cost(tariff, invoice.usage_mbps)).abs()
+    <= 50 * tariff.tiers.size
+
+  lines_are_cost_rounded(invoice.lines, tariff.tiers, invoice.billed_mbps, tariff.tiers.size)
+}
+
+// The same, for the first `count` lines.
+proof fn lines_are_cost_rounded(lines: [Line], tiers: [Tier], billed: Int, count: Int) {
+  require 0 <= count <= lines.size, every i in 0..lines.size { is_line(lines[i], tiers, i, billed) }
+  claim (
+    lines[..count].sum(line => line.amount.units) * 100
+      - range_list(0, count).sum(i => tier_cost(tiers, i, billed))
+  ).abs() <= 50 * count
+
+  if count > 0 {
+    lines_are_cost_rounded(lines, tiers, billed, count - 1)
+    prove (lines[count - 1].amount.units * 100 - tier_cost(tiers, count - 1, billed)).abs() <= 50
+  }
+}
+
+// The search takes the cost of a region's lowest levels as a floor under all of it.
+pub proof fn more_usage_never_costs_less(tariff: Tariff, less: Mbps, more: Mbps) {
+  require less <= more
+  claim exact_cost(tariff, less) <= exact_cost(tariff, more)
 }

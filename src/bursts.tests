@@ -1,4 +1,5 @@
 import random
+import ./plain { can_be_covered }
 import ./samples { flat }
 import ./traffic { Mbps }
 
@@ -23,26 +24,6 @@ test "bursts that need two of three carriers take turns among the pairs" {
 
 test "a burst above all of the headroom can't be covered" {
   expect cover([16], [10, 5], [9, 9]) is none
-}
-
-// Tries every group for every interval.
-fn can_be_covered(demand: [Mbps], headrooms: [Int], free: [Int]) -> Bool {
-  var states = Set.of([copy free])
-  for mbps in demand {
-    var next = Set<List<Int>>()
-    for state in states {
-      for group in 0..(1 << headrooms.size) {
-        uses = List.filled_by(headrooms.size, i => (group >> i) & 1)
-        left = List.filled_by(uses.size, i => state[i] - uses[i])
-        reach = List.filled_by(uses.size, i => headrooms[i] * uses[i]).sum()
-        if reach >= mbps and left.all(n => n >= 0) { next.add(left) }
-      }
-    }
-
-    states = next
-  }
-
-  not states.is_empty()
 }
 
 data Puzzle { demand: List<Mbps>, headrooms: List<Int>, free: List<Int> }

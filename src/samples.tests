@@ -47,3 +47,18 @@ pub fn spiky_month(edit rng: random.Rng) -> List<Mbps> {
     40_000 + (at % 288 - 144).abs() * 800 + rng.below(20_000) + spike
   })
 }
+
+// Its tiers are spread over its capacity. Its prices have four decimal places, and may all be
+// fractions of a cent.
+pub fn fractional_tariff(edit rng: random.Rng, max_capacity: Size) -> Tariff {
+  capacity = rng.below(max_capacity + 1)
+  price_limit = [20, 300, 90_000][rng.below(3)]
+  var tiers = List<(Mbps, Price)>(), from = 0
+  for _ in 0..1 + rng.below(4) {
+    tiers.push((from, tariff.Rate.units(rng.below(price_limit))))
+    from += 1 + rng.below(capacity / 2 + 1)
+  }
+
+  commit = if rng.below(2) == 0 { 0 } else { rng.below(capacity + 1) }
+  tiered(capacity, tiers, tariff.Percent.units(rng.below(6000)), commit)
+}

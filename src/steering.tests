@@ -1,5 +1,6 @@
 import random
-import ./samples { flat, small_tariff, spiky_month, tiered }
+import ./plain
+import ./samples { flat, fractional_tariff, small_tariff, spiky_month, tiered }
 import ./tariff { Money }
 
 fn cost(tariffs: [Tariff], demand: [Mbps]) -> Money {
@@ -40,48 +41,48 @@ test "a month with no traffic costs the commitments" {
   expect cost([flat(0, 1), flat(9, 2, commit: 4)], [0, 0]) == 8
 }
 
-// Every way to split `demand` within these carriers' capacities.
-fn every_split(tariffs: [Tariff], demand: Int) -> List<List<Int>> {
-  first = tariffs.first() else return if demand == 0 { [[]] } else { [] }
-  var splits = List<List<Int>>()
-  for load in 0..=min(demand, first.capacity_mbps) {
-    for rest in every_split(tariffs[1..], demand - load) { splits.push([load] + rest) }
-  }
-
-  splits
+// What the loads of the search's plan cost before rounding, by the tests' own arithmetic.
+fn steered_cost(tariffs: [Tariff], demand: [Mbps]) -> Int {
+  month = Month.new(demand)
+  plain.bill(tariffs, replay.run(tariffs, month, cheapest_plan(tariffs, month)).loads)
 }
 
-// Prices one Mbps at a time.
-fn plain_bill(tariff: Tariff, loads: [Int]) -> Int {
-  usage = loads.sorted().reversed()[loads.size * tariff.unbilled_percent.units / 10_000]
-  var hundredths = 0
-  for mbps in 0..max(usage, tariff.commit_mbps) {
-    tier = tariff.tiers.last_where(it => it.from_mbps <= mbps) else panic("a tier begins at 0")
-    hundredths += tier.price_per_mbps.units
-  }
-
-  hundredths / 100
-}
-
-// The cheapest month in cents, from trying every split of each interval that's still to be routed.
-fn plain_cheapest(tariffs: [Tariff], demand: [Mbps], routed: [List<Int>] = []) -> Int {
-  if routed.size == demand.size {
-    return List
-      .filled_by(tariffs.size, i => plain_bill(tariffs[i], routed.map(row => row[i])))
-      .sum()
-  }
-
-  splits = every_split(tariffs, demand[routed.size])
-  splits.map(split => plain_cheapest(tariffs, demand, copy routed + [split])).min()
-    else panic("the demand fits")
+fn demand_for(edit rng: random.Rng, tariffs: [Tariff], intervals: Size) -> List<Mbps> {
+  capacity = tariffs.sum(it => Int(it.capacity_mbps))
+  List<Mbps>.filled_by(intervals, _ => rng.below(capacity + 1))
 }
 
 test "up to three carriers cost the least that any routing could" (seed: u64) {
   var rng = random.new(seed)
   tariffs = List.filled_by(each(1..4), _ => small_tariff(edit rng, 4))
-  capacity = tariffs.sum(it => Int(it.capacity_mbps))
-  demand = List<Mbps>.filled_by(4, _ => rng.below(capacity + 1))
-  expect cost(tariffs, demand).units == plain_cheapest(tariffs, demand)
+  demand = demand_for(edit rng, tariffs, 4)
+  expect cost(tariffs, demand).units * 100 == plain.least_by_routings(tariffs, demand)
+}
+
+test "trying every level finds what trying every routing does" (seed: u64) {
+  var rng = random.new(seed)
+  size = each(1..5)
+  tariffs = List.filled_by(size, _ => fractional_tariff(edit rng, if size < 4 { 3 } else { 2 }))
+  demand = demand_for(edit rng, tariffs, 4)
+  expect plain.least_by_levels(tariffs, demand) == plain.least_by_routings(tariffs, demand)
+}
+
+test "up to three carriers cost the least in longer months, at fractional prices" (seed: u64) {
+  var rng = random.new(seed)
+  (size, max_capacity) = each((1, 40), (2, 40), (3, 12))
+  tariffs = List.filled_by(size, _ => fractional_tariff(edit rng, max_capacity))
+  demand = demand_for(edit rng, tariffs, 1 + rng.below(24))
+  expect steered_cost(tariffs, demand) == plain.least_by_levels(tariffs, demand)
+}
+
+// These are fixed seeds, since four carriers can miss a cover in a rare month.
+test "four carriers cost the least in each of a thousand small months" {
+  var rng = random.new(u64(each(0..10)))
+  for _ in 0..100 {
+    tariffs = List.filled_by(4, _ => fractional_tariff(edit rng, 7))
+    demand = demand_for(edit rng, tariffs, 1 + rng.below(16))
+    expect steered_cost(tariffs, demand) == plain.least_by_levels(tariffs, demand)
+  }
 }
 
 test "four carriers get the cheapest of all the levels whose bursts can be covered" (seed: u64) {
@@ -92,8 +93,8 @@ test "four carriers get the cheapest of all the levels whose bursts can be cover
   allowance = Allowance(tariffs, month)
   found = cost_of(tariffs, cheapest_plan(tariffs, month, max_cuts: 10_000).levels)
   for base in 0..=capacity {
-    for levels in every_split(tariffs, base) {
-      if cost_of(tariffs, levels.map(level => Mbps(level))) >= found { continue }
+    for levels in plain.every_split(tariffs, base) {
+      if cost_of(tariffs, levels) >= found { continue }
       expect allowance.cover(base, List.filled_by(4, i => tariffs[i].capacity_mbps - levels[i]))
         is none
     }

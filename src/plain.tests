@@ -1,0 +1,92 @@
+// Slow, obvious answers for tests to compare with. These call none of the program's code, and each
+// cost is in hundredths of a cent, before any rounding.
+import ./tariff { Tariff }
+import ./traffic { Mbps }
+
+fn free_intervals(tariff: Tariff, intervals: Size) -> Int {
+  intervals * tariff.unbilled_percent.units / 10_000
+}
+
+// Prices one Mbps at a time.
+fn price(tariff: Tariff, usage: Mbps) -> Int {
+  var hundredths = 0
+  for mbps in 0..max(usage, tariff.commit_mbps) {
+    tier = tariff.tiers.last_where(it => it.from_mbps <= mbps) else panic("a tier begins at 0")
+    hundredths += tier.price_per_mbps.units
+  }
+
+  hundredths
+}
+
+fn price_all(tariffs: [Tariff], usages: [Mbps]) -> Int {
+  List.filled_by(tariffs.size, i => price(tariffs[i], usages[i])).sum()
+}
+
+// The loads are by interval, and then by carrier.
+pub fn bill(tariffs: [Tariff], loads: [List<Mbps>]) -> Int {
+  usages = List.filled_by(tariffs.size, i => {
+    loads.map(row => row[i]).sorted().reversed()[free_intervals(tariffs[i], loads.size)]
+  })
+
+  price_all(tariffs, usages)
+}
+
+// Every way to split `demand` within these carriers' capacities.
+pub fn every_split(tariffs: [Tariff], demand: Int) -> List<List<Mbps>> {
+  first = tariffs.first() else return if demand == 0 { [[]] } else { [] }
+  var splits = List<List<Mbps>>()
+  for load in 0..=min(demand, first.capacity_mbps) {
+    for rest in every_split(tariffs[1..], demand - load) { splits.push([Mbps(load)] + rest) }
+  }
+
+  splits
+}
+
+// The cheapest month, from trying every split of each interval that's still to be routed.
+pub fn least_by_routings(tariffs: [Tariff], demand: [Mbps], routed: [List<Mbps>] = []) -> Int {
+  if routed.size == demand.size { return bill(tariffs, routed) }
+  splits = every_split(tariffs, demand[routed.size])
+  splits.map(split => least_by_routings(tariffs, demand, copy routed + [split])).min()
+    else panic("the demand fits")
+}
+
+// Whether each interval can be given a group of carriers with enough headroom, with no carrier in
+// more groups than it has free intervals. This tries every group for every interval.
+pub fn can_be_covered(demand: [Mbps], headrooms: [Int], free: [Int]) -> Bool {
+  var states = Set.of([copy free])
+  for mbps in demand.sorted().reversed() {
+    var next = Set<List<Int>>()
+    for group in 0..(1 << headrooms.size) {
+      uses = List.filled_by(headrooms.size, i => (group >> i) & 1)
+      if List.filled_by(uses.size, i => headrooms[i] * uses[i]).sum() < mbps { continue }
+      for state in states {
+        left = List.filled_by(uses.size, i => state[i] - uses[i])
+        if left.all(n => n >= 0) { next.add(left) }
+      }
+    }
+
+    if next.is_empty() { return false }
+    states = next
+  }
+
+  true
+}
+
+// The cheapest month again, by a way that can take more intervals. A routing can keep the carriers'
+// usages within some levels just if the demand above their sum can be covered.
+pub fn least_by_levels(tariffs: [Tariff], demand: [Mbps]) -> Int {
+  free = tariffs.map(tariff => free_intervals(tariff, demand.size))
+  var choices = List<List<Mbps>>()
+  for base in 0..=tariffs.sum(it => Int(it.capacity_mbps)) {
+    choices.append(every_split(tariffs, base))
+  }
+
+  for levels in choices.sorted_by(levels => price_all(tariffs, levels)) {
+    base = levels.sum(level => Int(level))
+    excess = demand.filter(mbps => mbps > base).map(mbps => Mbps(mbps - base))
+    headrooms = List.filled_by(tariffs.size, i => tariffs[i].capacity_mbps - levels[i])
+    if can_be_covered(excess, headrooms, free) { return price_all(tariffs, levels) }
+  }
+
+  panic("the demand fits")
+}

@@ -36,10 +36,9 @@ fn puzzle(seed: u64, carriers: Size) -> Puzzle {
   Puzzle { demand, headrooms, free }
 }
 
-test "a cover carries every burst, within each carrier's unbilled intervals" (seed: u64) {
-  size = each(1..5)
-  Puzzle { demand, headrooms, free } = puzzle(seed, size)
-  bursts = cover(demand, headrooms, free) else return
+fn expect_covered(given: Puzzle, bursts: [Burst]) {
+  Puzzle { demand, headrooms, free } = given
+  size = headrooms.size
   groups = bursts.flat_map(burst => List.filled(burst.intervals, burst.group))
   for i in 0..size { expect groups.count(group => includes(group, i)) <= free[i] }
   for rank, mbps in demand.sorted().reversed() {
@@ -49,13 +48,31 @@ test "a cover carries every burst, within each carrier's unbilled intervals" (se
   }
 }
 
+test "a cover carries every burst, within each carrier's unbilled intervals" (seed: u64) {
+  drawn = puzzle(seed, each(1..5))
+  expect_covered(drawn, cover(drawn.demand, drawn.headrooms, drawn.free) else return)
+}
+
+test "a dead end among four carriers is got round" {
+  tight = Puzzle {
+    demand: [11, 10, 8, 8, 6, 5, 4, 4, 3, 1],
+    headrooms: [3, 2, 7, 1],
+    free: [4, 5, 5, 6],
+  }
+
+  expect_covered(
+    tight,
+    cover(tight.demand, tight.headrooms, tight.free) else panic("it was missed"),
+  )
+}
+
 test "up to three carriers find a cover whenever there is one" (seed: u64) {
   Puzzle { demand, headrooms, free } = puzzle(seed, each(1..4))
   expect (cover(demand, headrooms, free) is not none) == can_be_covered(demand, headrooms, free)
 }
 
-// The weightings don't see every dead end among four carriers. A miss only costs a higher level.
-test "four carriers miss a cover less than once in a thousand" {
+// These are fixed seeds, since a miss is still possible. It only costs a higher level.
+test "four carriers miss no cover in five thousand puzzles" {
   var misses = 0
   for seed in 0..5000 {
     Puzzle { demand, headrooms, free } = puzzle(u64(seed), 4)
@@ -64,5 +81,5 @@ test "four carriers miss a cover less than once in a thousand" {
     }
   }
 
-  expect misses < 5
+  expect misses == 0
 }

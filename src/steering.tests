@@ -75,6 +75,17 @@ test "up to three carriers cost the least in longer months, at fractional prices
   expect steered_cost(tariffs, demand) == plain.least_by_levels(tariffs, demand)
 }
 
+// The first way to share out the bursts at these levels is a dead end. The month once cost 864.
+test "four carriers find the cheapest levels when every unbilled interval counts" {
+  tariffs = [
+    flat(5, 97, unbilled: 39),
+    flat(2, 105, unbilled: 44),
+    tiered(7, [(0, 97), (2, 274), (5, 289)], unbilled: 44),
+    flat(4, 191, unbilled: 55, commit: 3),
+  ]
+  expect cost(tariffs, [16, 15, 13, 13, 11, 10, 9, 9, 8, 6, 3, 2]) == 767
+}
+
 // These are fixed seeds, since four carriers can miss a cover in a rare month.
 test "four carriers cost the least in each of a thousand small months" {
   var rng = random.new(u64(each(0..10)))

@@ -3,7 +3,7 @@
 
 import error
 import server/http
-import server/private_rows { Reader }
+import server/private_rows { Private, Reader }
 import server/saved_state { Tx }
 import ./ranking { Offer }
 import ./state { CombinationSize, Results, State, Tender }
@@ -70,23 +70,74 @@ pub fn own_results(state: State, viewer: Viewer, id: Str) -> Results {
 
 pub data Unsealed { offers: List<Offer>, traffic: Samples, max_carriers: CombinationSize }
 
+spec fn contents<T: Copy>(row: Private<T>?) -> T? {
+  stored = try row
+  stored.read(private_rows.read_as(stored.owner))
+}
+
+// This is the tender's own limit and traffic, and each tariff that was sealed for it.
+pub spec fn is_as_stored(unsealed: Unsealed, state: State, id: Str) -> Bool {
+  state.tenders.get(id) is some(tender)
+    and unsealed.max_carriers == tender.terms.max_carriers
+    and contents(state.traffic.row(id)) is some(traffic)
+    and unsealed.traffic == traffic.mbps
+    and has_each_tariff(unsealed.offers, state, id)
+}
+
+spec fn has_each_tariff(offers: [Offer], state: State, id: Str) -> Bool {
+  offers.size == state.tariffs.count_in(:under(id))
+    and every offer in offers {
+      any carrier: Text { is_offer_of(offer, state, id, carrier) }
+    }
+    and every carrier: Text {
+      if state.tariffs.row((id, carrier)) is not none {
+        any offer in offers { is_offer_of(offer, state, id, carrier) }
+      }
+    }
+}
+
+spec fn is_offer_of(offer: Offer, state: State, id: Str, carrier: Str) -> Bool {
+  contents(state.tariffs.row((id, carrier))) == some(offer.tariff)
+    and state.invitations.get((id, carrier))?.name == some(offer.carrier)
+}
+
 // Opens a closed tender's tariffs, in the order of their carriers' names.
 pub fn unseal(state: State, id: Str) -> Unsealed? {
   claim if result is not none {
     state.tenders.get(id) is some(tender) and tender.status != :open
   }
 
+  claim if state.tenders.get(id) is some(tender) and tender.status != :open {
+    result is some(unsealed) and is_as_stored(unsealed, state, id)
+  }
+
   tender = try state.tenders.get(id)
   if tender.status == :open { return none }
 
+  rows = state.tariffs.all().under(id).to_list()
   var offers = List<Offer>()
-  for (key, sealed) in state.tariffs.all().under(id).to_list() {
+  for at, (key, sealed) in rows {
+    invariant offers.size == at
+      and every i in 0..at { is_offer_of(offers[i], state, id, rows[i].0.1) }
+
     invitation = state.invitations.get(key) else panic("a carrier with a tariff is invited")
     tariff = sealed.read(private_rows.read_as(key.1)) else panic("a tariff is its carrier's")
     offers.push(Offer { carrier: invitation.name, tariff })
   }
 
+  prove every i in 0..rows.size {
+    any carrier: Text { is_offer_of(offers[i], state, id, carrier) }
+  }
+
+  prove every carrier: Text {
+    if state.tariffs.row((id, carrier)) is not none {
+      any row in rows { row.0.1 == carrier }
+    }
+  }
+
+  prove has_each_tariff(offers, state, id)
   offers.sort_by(offer => offer.carrier[..])
+  prove has_each_tariff(offers, state, id)
   stored = state.traffic.get(id) else panic("a tender has traffic")
   traffic = stored.read(private_rows.read_as(tender.buyer)) else panic("traffic is its buyer's")
   Unsealed { offers, traffic: traffic.mbps, max_carriers: tender.terms.max_carriers }

@@ -6,7 +6,7 @@ import server/http
 import server/jobs
 import server/private_rows { Private }
 import server/saved_state { Tx }
-import ./access
+import ./access { Unsealed }
 import ./ranking
 import ./state { database, Results, State }
 import ./traffic { Month }
@@ -40,12 +40,26 @@ fn close(edit state: State, edit tx: Tx, id: Str) {
 
 // Returns none if the tender has been deleted.
 pub fn rank_tender(job: jobs.Job<Text>) -> Results? {
-  unsealed = try access.unseal(database.state(), job.value)
-  combinations = cores.compute(() => {
-    ranking.rank(unsealed.offers, Month.new(unsealed.traffic), unsealed.max_carriers)
-  }) else fail error.unavailable("the replay was interrupted")
+  claim before results_for(given) {
+    last access.unseal(_, id) returned some(unsealed) and id == job.value and given == unsealed
+  }
 
-  Results { offers: unsealed.offers, combinations }
+  unsealed = try access.unseal(database.state(), job.value)
+  cores.compute(() => results_for(unsealed))
+    else fail error.unavailable("the replay was interrupted")
+}
+
+fn results_for(tender: Unsealed) -> Results {
+  claim result.offers == tender.offers
+  claim ranking.is_ranking(
+    result.combinations,
+    tender.offers,
+    Month.new(tender.traffic),
+    tender.max_carriers,
+  )
+
+  combinations = ranking.rank(tender.offers, Month.new(tender.traffic), tender.max_carriers)
+  Results { offers: tender.offers, combinations }
 }
 
 fn save(edit state: State, edit _tx: Tx, id: Text, answer: Results?) {

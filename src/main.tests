@@ -269,6 +269,28 @@ test "a combination has an invoice for each carrier, and the schedule behind the
   })
 }
 
+test "no page recommends carriers that can't lose one, even at rank 1" with scenarios {
+  with_server(() => {
+    ann = sign_up("ann")
+    path = open_tender(ann)
+    _ = enter(ann, path, "cy", flat(1000, 2))
+    _ = enter(ann, path, "di", flat(999, 1))
+    wait_for_results(ann, path)
+
+    ranking = ann.get("{path}/combinations")
+    expect ranking.int_at("count") == 2 and ranking.int_at("recommended_count") == 0
+    for (rank, carriers, total) in [(1, 2, "100.00"), (2, 1, "1800.00")] {
+      page = ann.get("{path}/combinations/{rank}?growth=0&growth=-1")
+      expect page.int_at("rank") == rank and page.int_at("invoices.size") == carriers
+      expect page.json_at("recommended") == "false" and page.json_at("total") == total
+
+      // With a little less traffic the pair can lose a carrier, but one alone never can.
+      expect page.json_at("forecasts.0.survives_outage") == "false"
+      expect page.json_at("forecasts.1.survives_outage") == "{carriers == 2}"
+    }
+  })
+}
+
 test "a combination shows its cost at the usual growths, or at those asked for" with scenarios {
   with_server(() => {
     ann = sign_up("ann")

@@ -1,0 +1,188 @@
+// What a buyer is shown of a tender's results. These are plain functions of the stored rows, so
+// that the claims can be about the very records that are sent.
+import format { Flat }
+import json { Json }
+import ./growth { Forecast }
+import ./ranking { Combination, Offer }
+import ./replay
+import ./state { Results }
+import ./tariff { Invoice, Money, Tariff, follows }
+import ./traffic { Growth, Mbps, Month, Samples }
+
+fn names_of(offers: [Offer], members: [Size]) -> List<Text> {
+  require every member in members { member < offers.size }
+  claim result.size == members.size
+  claim every i, member in members { result[i] == offers[member].carrier }
+
+  members.map(member => offers[member].carrier)
+}
+
+pub data RankedResponse is Json { rank: Int, carriers: List<Text>, recommended: Bool, total: Money }
+
+pub data RankingResponse is Json {
+  count: Int,
+  recommended_count: Int,
+  combinations: List<RankedResponse>,
+}
+
+// The row shows the combination that's stored at this rank, under its own carriers' names.
+spec fn is_row_of(row: RankedResponse, results: Results, rank: Int) -> Bool {
+  combination = results.combinations.get(rank - 1) else return false
+  row.rank == rank
+    and row.recommended == combination.is_recommended
+    and row.total == combination.total
+    and row.carriers.size == combination.members.size
+    and every i, member in combination.members {
+      results.offers.get(member) is some(offer) and row.carriers[i] == offer.carrier
+    }
+}
+
+pub fn ranking_page(results: Results, offset: Size, limit: Size) -> RankingResponse {
+  claim result.count == results.combinations.size
+  claim result.recommended_count == results.combinations.count(it => it.is_recommended)
+  claim result.combinations.size == min(limit, max(result.count - offset, 0))
+  claim every i, row in result.combinations { is_row_of(row, results, offset + i + 1) }
+
+  count = results.combinations.size
+  var page = List<RankedResponse>()
+  for at in offset..min(offset + limit, count) {
+    combination = results.combinations[at]
+    page.push(RankedResponse {
+      rank: at + 1,
+      carriers: names_of(results.offers, combination.members),
+      recommended: combination.is_recommended,
+      total: combination.total,
+    })
+  }
+
+  recommended_count = results.combinations.count(it => it.is_recommended)
+  RankingResponse { count, recommended_count, combinations: page }
+}
+
+// One ranked combination, with all that it takes to replay it.
+pub data Chosen {
+  rank: Size,
+  carriers: List<Text>,
+  tariffs: List<Tariff>,
+  combination: Combination,
+  traffic: Samples,
+} where carriers.size == tariffs.size
+
+// Returns none if there's no such rank.
+pub fn choose(results: Results, traffic: Samples, rank: Size) -> Chosen? {
+  claim (result is not none) == (1 <= rank <= results.combinations.size)
+  claim if result is some(chosen) {
+    chosen.rank == rank
+      and chosen.traffic == traffic
+      and chosen.combination == results.combinations[rank - 1]
+      and chosen.carriers
+        == chosen.combination.members.map(member => results.offers[member].carrier)
+      and chosen.tariffs == chosen.combination.members.map(member => results.offers[member].tariff)
+  }
+
+  combination = try results.combinations.get(rank - 1)
+  Chosen {
+    rank,
+    carriers: names_of(results.offers, combination.members),
+    tariffs: ranking.tariffs_of(results.offers, combination.members),
+    combination,
+    traffic,
+  }
+}
+
+fn Chosen.replay(self) -> replay.Replay {
+  replay.run(@tariffs, Month.new(@traffic), @combination.plan)
+}
+
+// `loads_mbps` has a row for each interval, with a number for each of `carriers`.
+pub data ScheduleResponse is Json { carriers: List<Text>, loads_mbps: List<List<Mbps>> }
+
+pub fn Chosen.schedule(self) -> ScheduleResponse {
+  claim result.carriers == @carriers and result.loads_mbps.size == @traffic.size
+  claim every at, mbps in @traffic { replay.serves(result.loads_mbps[at], mbps, @tariffs) }
+
+  ScheduleResponse { carriers: @carriers, loads_mbps: @replay().loads }
+}
+
+pub data InvoiceResponse is Json { carrier: Text, invoice: Flat<Invoice> }
+
+pub data CombinationResponse is Json {
+  rank: Int,
+  recommended: Bool,
+  total: Money,
+  invoices: List<InvoiceResponse>,
+  forecasts: List<Forecast>,
+}
+
+pub fn Chosen.page(self, growths: [Growth]) -> CombinationResponse {
+  claim result.rank == @rank and result.recommended == @combination.is_recommended
+
+  // Each invoice is its own carrier's, for the loads that the schedule shows.
+  claim result.invoices.size == @carriers.size
+  claim every i, it in result.invoices {
+    it.carrier == @carriers[i]
+      and follows(
+        it.invoice.value,
+        @tariffs[i],
+        @schedule().loads_mbps.map(row => row.get(i) else 0),
+      )
+  }
+
+  claim result.total.units == result.invoices.sum(it => it.invoice.value.total.units)
+  claim result.total == replay.run(@tariffs, Month.new(@traffic), @combination.plan).total
+
+  claim result.forecasts.size == growths.size
+  claim every i, percent in growths {
+    result.forecasts[i] == growth.forecast(@tariffs, @traffic, percent)
+  }
+
+  replayed = @replay()
+  invoices = List.filled_by(@carriers.size, i => {
+    InvoiceResponse { carrier: @carriers[i], invoice: Flat(replayed.invoices[i]) }
+  })
+
+  CombinationResponse {
+    rank: @rank,
+    recommended: @combination.is_recommended,
+    total: replayed.total,
+    invoices,
+    forecasts: growths.map(percent => growth.forecast(@tariffs, @traffic, percent)),
+  }
+}
+
+// A combination's page never recommends carriers that can't lose one of their number, and it shows
+// the total that they were ranked by.
+pub proof fn page_agrees_with_ranking(
+  results: Results,
+  traffic: Samples,
+  max_carriers: Size,
+  rank: Size,
+  growths: [Growth],
+) {
+  require ranking.is_ranking(results.combinations, results.offers, Month.new(traffic), max_carriers)
+  claim if choose(results, traffic, rank) is some(chosen) and chosen.page(growths) returns page {
+    page.total == results.combinations[rank - 1].total
+      and page.recommended == every down in 0..chosen.tariffs.size {
+        every mbps in traffic {
+          mbps <= chosen.tariffs.without(down).sum(it => it.capacity_mbps)
+        }
+      }
+  }
+
+  if choose(results, traffic, rank) is some(chosen) {
+    month = Month.new(traffic)
+    prove month.demand.size == traffic.size
+      and every at, mbps in traffic { month.demand[at] == mbps }
+    prove chosen.traffic == traffic
+    prove Month.new(chosen.traffic) == month
+    prove ranking.is_judged_rightly(chosen.combination, results.offers, month.demand)
+    prove ranking.is_priced_rightly(chosen.combination, results.offers, month)
+    prove chosen.combination.is_recommended
+      == ranking.has_room_without_any(chosen.tariffs, month.demand)
+    prove chosen.combination.is_recommended == every down in 0..chosen.tariffs.size {
+      every mbps in traffic {
+        mbps <= chosen.tariffs.without(down).sum(it => it.capacity_mbps)
+      }
+    }
+  }
+}

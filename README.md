@@ -42,7 +42,7 @@ api $buyer "$tender/combinations/1?growth=50"    # the invoices, and the cost of
 | `POST /logout`, `DELETE /me` | an account | End the session, or delete the account, which needs `password` ten minutes after logging in |
 | `POST /tenders` | a buyer | Takes `title`, `closes_at`, `traffic_mbps` and `max_carriers` (2 to 4, or else 3) |
 | `GET /tenders` | a buyer | Their tenders |
-| `GET /invitations` | a carrier | The tenders that they're invited to. Takes `limit`, and `from`, which is the last page's `next` |
+| `GET /invitations` | a carrier | The tenders that they're invited to, newest first. Takes `limit`, and `from`, which is the last page's `next` |
 | `GET /tenders/:id` | both | The terms, the peak, and the `status`: `open`, `replaying` or `ranked` |
 | `DELETE /tenders/:id` | the buyer | Deletes the tender and all that's in it |
 | `GET /tenders/:id/traffic` | the buyer | The samples |
@@ -50,7 +50,7 @@ api $buyer "$tender/combinations/1?growth=50"    # the invoices, and the cost of
 | `PUT`, `GET`, `DELETE /tenders/:id/tariff` | a carrier | Seal or replace, read, or withdraw their own tariff |
 | `GET /tenders/:id/offers` | the buyer | The tariffs, once the tender is ranked |
 | `GET /tenders/:id/combinations` | the buyer | The ranking. Takes `offset` and `limit` |
-| `GET /tenders/:id/combinations/:rank` | the buyer | Invoices and forecasts. Takes up to 20 `growth` percentages, from -100 to 1000 |
+| `GET /tenders/:id/combinations/:rank` | the buyer | Invoices and forecasts. Takes up to 20 `growth` percentages, from -100 to 1000, or else uses -50, -25, -10, 10, 25, 50 and 100 |
 | `GET /tenders/:id/combinations/:rank/schedule` | the buyer | Each carrier's load in each interval |
 
 A refusal has an `error` code and a `message`. What isn't yours gets 404, and a change after the

@@ -121,6 +121,40 @@ test "an invited carrier sees the terms, but not the traffic or its rivals" with
   })
 }
 
+test "a carrier pages through just its own invitations, newest tender first" with scenarios {
+  with_server(() => {
+    (buyers, cy, _) = ([sign_up("ann"), sign_up("bo")], sign_up("cy"), sign_up("di"))
+    paths = List.filled_by(54, i => open_tender(buyers[i % 2]))
+
+    // The order is the tenders', and not the invitations'.
+    var expected = List<Text>()
+    for i, path in reverse paths {
+      name = if i is 0 | 30 { "di" } else { "cy" }
+      expect invite(buyers[i % 2], path, name).status() == 201
+      if name == "cy" { expected.push(path) }
+    }
+
+    for (query, size) in [("", 50), ("limit=1", 1), ("limit=13", 13), ("limit=200", 200)] {
+      var from = ""
+      for at in 0..expected.size by size {
+        page = cy.get("/invitations?{query}&from={from}")
+        listed = List.filled_by(
+          page.int_at("tenders.size"),
+          i => "/tenders/{page.text_at("tenders.{i}.id")}",
+        )
+        expect listed == expected[at..].first_items(size)
+        if at + size < expected.size {
+          from = page.text_at("next")
+        } else {
+          expect page.json_at("next") == "null"
+        }
+      }
+    }
+
+    for limit in [0, 201] { expect cy.get("/invitations?limit={limit}").status() == 400 }
+  })
+}
+
 test "an invitation needs an account that isn't invited yet, and an open tender" with scenarios {
   with_server(() => {
     (ann, _, _) = (sign_up("ann"), sign_up("cy"), sign_up("di"))
@@ -299,8 +333,14 @@ test "a combination shows its cost at the usual growths, or at those asked for" 
     wait_for_results(ann, path)
 
     best = "{path}/combinations/1"
-    expect ann.get(best).int_at("forecasts.size") == 7
-    expect ann.get(best).json_at("forecasts.0")
+    usual = ann.get(best)
+    expect usual.int_at("forecasts.size") == 7
+    for at, percent in [-50, -25, -10, 10, 25, 50, 100] {
+      expect usual.int_at("forecasts.{at}.growth_percent") == percent
+      expect usual.int_at("forecasts.{at}.peak_mbps") == 1000 + 10 * percent
+    }
+
+    expect usual.json_at("forecasts.0")
       == `{"growth_percent":-50,"peak_mbps":500,"survives_outage":true,"total":100.00}`
 
     asked = ann.get("{best}?growth=0&growth=101")

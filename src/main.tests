@@ -217,6 +217,58 @@ test "before closing, neither the buyer nor a rival can tell what was sealed" wi
   })
 }
 
+// The first tariff would win, and the second can't carry the peak.
+test "after closing, a rival still can't tell what was sealed, or how it ranked" with scenarios {
+  two_worlds.run(with_server, worlds => {
+    ann = sign_up("ann")
+    path = open_tender(ann, closes_in: 1m)
+    (cy, di) = (enter(ann, path, "cy", flat(1000, 2)), enter(ann, path, "di", flat(1000, 2)))
+    _ = worlds.secretly_either(
+      owner: cy,
+      outsiders: [di, anonymous()],
+      () => seal(cy, path, flat(1000, 1)),
+      () => seal(cy, path, flat(700, 3, unbilled: 10, commit: 50)),
+    )
+
+    wait(5m)
+    expect di.get(path).text_at("status") == "ranked"
+    expect di.delete("{path}/tariff").status() == 409
+    worlds.also_get(["{path}/combinations/1", "{path}/combinations/3/schedule"])
+  })
+}
+
+test "a rival can't tell whether a carrier has sealed at all" with scenarios {
+  two_worlds.run(with_server, worlds => {
+    (ann, cy) = (sign_up("ann"), sign_up("cy"))
+    path = open_tender(ann, closes_in: 30 * day)
+    di = enter(ann, path, "di", flat(1000, 2))
+    expect invite(ann, path, "cy").status() == 201
+    _ = worlds.secretly(
+      owner: cy,
+      outsiders: [di, anonymous()],
+      () => seal(cy, path, flat(1000, 1)),
+    )
+  })
+}
+
+test "a carrier learns nothing of the traffic but its peak and its length" with scenarios {
+  two_worlds.run(with_server, worlds => {
+    (ann, cy) = (sign_up("ann"), sign_up("cy"))
+    opened = worlds.secretly_either(
+      owner: ann,
+      outsiders: [cy, anonymous()],
+      () => post_tender(ann, [900, 100, 100], closes_in: 1m),
+      () => post_tender(ann, [700, 800, 900], closes_in: 1m),
+    )
+
+    path = "/tenders/{opened.text_at("id")}"
+    expect invite(ann, path, "cy").status() == 201 and seal(cy, path, flat(1000, 2)).status() == 204
+    wait(5m)
+    expect cy.get(path).text_at("status") == "ranked"
+    expect cy.delete("{path}/tariff").status() == 409
+  })
+}
+
 test "at closing the buyer gets the tariffs and the ranking, and a carrier gets neither"
     with scenarios {
   with_server(() => {
@@ -358,6 +410,25 @@ test "a tender that nobody entered is ranked with no combinations" with scenario
     path = open_tender(ann)
     wait_for_results(ann, path)
     expect ann.get("{path}/combinations").int_at("count") == 0
+  })
+}
+
+test "tenders that close together are each ranked by their own traffic and tariffs" with scenarios {
+  with_server(() => {
+    (ann, bo, cy) = (sign_up("ann"), sign_up("bo"), sign_up("cy"))
+    buyers = [ann, ann, bo]
+    deadline = Clock.now() + 1m
+    paths = List.filled_by(3, i => open_tender(buyers[i], [10 + i], deadline - Clock.now()))
+    for i, path in paths {
+      expect invite(buyers[i], path, "cy").status() == 201
+      expect seal(cy, path, flat(1000, tariff.Rate(1 + i))).status() == 204
+    }
+
+    simulate(only: [], () => wait(2m))
+    for i, total in ["10.00", "22.00", "36.00"] {
+      expect buyers[i].get("{paths[i]}/combinations").json_at("combinations.0.total") == total
+      expect buyers[i].get("{paths[i]}/combinations/1").json_at("total") == total
+    }
   })
 }
 

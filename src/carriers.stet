@@ -3,8 +3,8 @@ import error
 import json { Json }
 import server/http { Created, Reply, Request, Response, SignedIn }
 import server/verbs { Verbs }
-import ./access
-import ./state { database, Invitation }
+import ./access { Viewer }
+import ./state { database, Invitation, State }
 import ./tenders { TenderResponse }
 
 pub fn add_routes(edit router: http.Router<Text>) {
@@ -14,7 +14,7 @@ pub fn add_routes(edit router: http.Router<Text>) {
 }
 
 data NewCarrier is Json { name: Text }
-data CarrierResponse is Json { name: Text, has_sealed: Bool }
+pub data CarrierResponse is Json { name: Text, has_sealed: Bool }
 
 fn invite(caller: SignedIn<Text>, request: Request, id: Str, new: NewCarrier) -> Response {
   database.write(request, caller, (state, tx) => {
@@ -31,38 +31,39 @@ fn invite(caller: SignedIn<Text>, request: Request, id: Str, new: NewCarrier) ->
   })
 }
 
-data CarriersResponse is Json { carriers: List<CarrierResponse> }
+pub data CarriersResponse is Json { carriers: List<CarrierResponse> }
 
 fn list_carriers(caller: SignedIn<Text>, request: Request, id: Str) -> CarriersResponse {
-  database.read(request, state => {
-    _ = access.own_tender(state, access.viewer_for(caller), id)
-    carriers = state.invitations.all().under(id).to_list().map(((key, invitation)) => {
-      CarrierResponse { name: invitation.name, has_sealed: state.tariffs.has(key) }
-    })
+  database.read(request, state => carriers_reply(state, access.viewer_for(caller), id))
+}
 
-    CarriersResponse { carriers }
+pub fn carriers_reply(state: State, viewer: Viewer, id: Str) -> CarriersResponse {
+  _ = access.own_tender(state, viewer, id)
+  carriers = state.invitations.all().under(id).to_list().map(((key, invitation)) => {
+    CarrierResponse { name: invitation.name, has_sealed: state.tariffs.has(key) }
   })
+
+  CarriersResponse { carriers }
 }
 
 type PageSize = Int where 1 <= it <= 200
-data Wanted is http.Query { from: Text = "", limit: PageSize = 50 }
+pub data Wanted is http.Query { from: Text = "", limit: PageSize = 50 }
 
-data InvitationsResponse { tenders: List<TenderResponse>, next: Text? }
+pub data InvitationsResponse { tenders: List<TenderResponse>, next: Text? }
 InvitationsResponse is Json { writes_null = true }
 
-// The newest tender comes first.
 fn list_invitations(
   caller: SignedIn<Text>,
   request: Request,
   wanted: Wanted,
 ) -> InvitationsResponse {
-  database.read(request, state => {
-    viewer = access.viewer_for(caller)
-    rows = state.invitations.all_with_key(it => it.carrier, viewer.member()).reversed()
-    page = rows.page(wanted.from, wanted.limit, ((id, _), _) => {
-      tenders.describe(id, access.visible_tender(state, viewer, id))
-    })
+  database.read(request, state => invitations_reply(state, access.viewer_for(caller), wanted))
+}
 
-    InvitationsResponse { tenders: page.items, next: page.next }
-  })
+// The newest tender comes first.
+pub fn invitations_reply(state: State, viewer: Viewer, wanted: Wanted) -> InvitationsResponse {
+  rows = state.invitations.all_with_key(it => it.carrier, viewer.member()).reversed()
+  page =
+    rows.page(wanted.from, wanted.limit, ((id, _), _) => tenders.tender_reply(state, viewer, id))
+  InvitationsResponse { tenders: page.items, next: page.next }
 }

@@ -14,15 +14,17 @@ import ./access
 import ./accounts
 import ./carriers
 import ./closing
+import ./privacy
 import ./results
 import ./sealing
 import ./state { database }
 import ./tenders
 
 // A private row can only be read for its owner, or by the job that ranks a tender that has closed.
-// That takes these two claims, and those on the three functions in access.stet.
+// That takes these three claims, and those on the three functions in access.stet.
 claim never uses private_rows.read_as except [access.viewer_for, access.writer_for, access.unseal]
 claim never uses access.unseal except [closing.rank_tender]
+claim never uses private_rows.Private.read_for_index
 
 fn add_routes(edit router: http.Router<Text>) {
   accounts.add_routes(edit router)

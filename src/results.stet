@@ -3,9 +3,9 @@ import error
 import json { Json }
 import server/http { Request, SignedIn }
 import server/verbs { Verbs }
-import ./access
+import ./access { Viewer }
 import ./report { Chosen, CombinationResponse, RankingResponse, ScheduleResponse }
-import ./state { database }
+import ./state { database, State }
 import ./tariff { Tariff }
 import ./traffic { Growth }
 
@@ -20,20 +20,22 @@ pub fn add_routes(edit router: http.Router<Text>) {
   })
 }
 
-data OfferResponse is Json { carrier: Text, tariff: Tariff }
-data OffersResponse is Json { offers: List<OfferResponse> }
+pub data OfferResponse is Json { carrier: Text, tariff: Tariff }
+pub data OffersResponse is Json { offers: List<OfferResponse> }
 
 fn list_offers(caller: SignedIn<Text>, request: Request, id: Str) -> OffersResponse {
-  database.read(request, state => {
-    offers = access.own_results(state, access.viewer_for(caller), id).offers
-    OffersResponse {
-      offers: offers.map(it => OfferResponse { carrier: it.carrier, tariff: it.tariff }),
-    }
-  })
+  database.read(request, state => offers_reply(state, access.viewer_for(caller), id))
+}
+
+pub fn offers_reply(state: State, viewer: Viewer, id: Str) -> OffersResponse {
+  offers = access.own_results(state, viewer, id).offers
+  OffersResponse {
+    offers: offers.map(it => OfferResponse { carrier: it.carrier, tariff: it.tariff }),
+  }
 }
 
 type PageSize = Int where 1 <= it <= 200
-data Wanted is http.Query { offset: Size = 0, limit: PageSize = 50 }
+pub data Wanted is http.Query { offset: Size = 0, limit: PageSize = 50 }
 
 fn list_combinations(
   caller: SignedIn<Text>,
@@ -41,18 +43,21 @@ fn list_combinations(
   id: Str,
   wanted: Wanted,
 ) -> RankingResponse {
-  database.read(request, state => {
-    results = access.own_results(state, access.viewer_for(caller), id)
-    report.ranking_page(results, wanted.offset, wanted.limit)
-  })
+  database.read(request, state => ranking_reply(state, access.viewer_for(caller), id, wanted))
+}
+
+pub fn ranking_reply(state: State, viewer: Viewer, id: Str, wanted: Wanted) -> RankingResponse {
+  report.ranking_page(access.own_results(state, viewer, id), wanted.offset, wanted.limit)
 }
 
 fn choose(caller: SignedIn<Text>, request: Request, id: Str, rank: Size) -> Chosen {
-  database.read(request, state => {
-    viewer = access.viewer_for(caller)
-    results = access.own_results(state, viewer, id)
-    error.found(report.choose(results, access.own_traffic(state, viewer, id), rank))
-  })
+  database.read(request, state => chosen_at(state, access.viewer_for(caller), id, rank))
+}
+
+// This is all that a combination's page and its schedule read of the stored data.
+pub fn chosen_at(state: State, viewer: Viewer, id: Str, rank: Size) -> Chosen {
+  results = access.own_results(state, viewer, id)
+  error.found(report.choose(results, access.own_traffic(state, viewer, id), rank))
 }
 
 type Growths = List<Growth> where it.size <= 20

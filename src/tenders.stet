@@ -4,8 +4,8 @@ import json { Json }
 import server/http { Created, Reply, Request, Response, SignedIn }
 import server/private_rows { Private }
 import server/verbs { Verbs }
-import ./access
-import ./state { database, CombinationSize, Tender, Terms, Title, Traffic }
+import ./access { Viewer }
+import ./state { database, CombinationSize, State, Tender, Terms, Title, Traffic }
 import ./traffic { Mbps, Samples }
 
 pub fn add_routes(edit router: http.Router<Text>) {
@@ -79,28 +79,34 @@ fn create(caller: SignedIn<Text>, request: Request, new: NewTender) -> Response 
   })
 }
 
-data TendersResponse is Json { tenders: List<TenderResponse> }
+pub data TendersResponse is Json { tenders: List<TenderResponse> }
+
+fn list(caller: SignedIn<Text>, request: Request) -> TendersResponse {
+  database.read(request, state => list_reply(state, access.viewer_for(caller)))
+}
 
 // The quota keeps this list short, so it has no pages.
-fn list(caller: SignedIn<Text>, request: Request) -> TendersResponse {
-  database.read(request, state => {
-    rows = state.tenders.all_with_key(it => it.buyer, access.viewer_for(caller).member()).to_list()
-    TendersResponse { tenders: rows.map(((id, tender)) => describe(id, tender)) }
-  })
+pub fn list_reply(state: State, viewer: Viewer) -> TendersResponse {
+  rows = state.tenders.all_with_key(it => it.buyer, viewer.member()).to_list()
+  TendersResponse { tenders: rows.map(((id, tender)) => describe(id, tender)) }
 }
 
 fn show(caller: SignedIn<Text>, request: Request, id: Str) -> TenderResponse {
-  database.read(request, state => {
-    describe(id, access.visible_tender(state, access.viewer_for(caller), id))
-  })
+  database.read(request, state => tender_reply(state, access.viewer_for(caller), id))
 }
 
-data TrafficResponse is Json { traffic_mbps: List<Mbps> }
+pub fn tender_reply(state: State, viewer: Viewer, id: Str) -> TenderResponse {
+  describe(id, access.visible_tender(state, viewer, id))
+}
+
+pub data TrafficResponse is Json { traffic_mbps: List<Mbps> }
 
 fn show_traffic(caller: SignedIn<Text>, request: Request, id: Str) -> TrafficResponse {
-  database.read(request, state => {
-    TrafficResponse { traffic_mbps: access.own_traffic(state, access.viewer_for(caller), id) }
-  })
+  database.read(request, state => traffic_reply(state, access.viewer_for(caller), id))
+}
+
+pub fn traffic_reply(state: State, viewer: Viewer, id: Str) -> TrafficResponse {
+  TrafficResponse { traffic_mbps: access.own_traffic(state, viewer, id) }
 }
 
 fn delete(caller: SignedIn<Text>, request: Request, id: Str) -> Response {

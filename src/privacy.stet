@@ -1,0 +1,94 @@
+// Proves that no GET gives away a tariff, traffic or results to someone who may not see them.
+// Nothing calls this code. Each GET's handler only passes its inputs to a function that's named
+// here, so put any new logic in that function.
+import error
+import server/private_rows { Private }
+import ./access { Viewer }
+import ./carriers
+import ./report
+import ./results
+import ./state { Results, State, Traffic }
+import ./tariff { Tariff }
+import ./tenders
+
+// Every GET route that reads the stored data, with its inputs. Add a case for each new one.
+pub type Get =
+  | tenders
+  | tender(id: Text)
+  | traffic(id: Text)
+  | carriers(id: Text)
+  | invitations(carriers.Wanted)
+  | tariff(id: Text)
+  | offers(id: Text)
+  | ranking(id: Text, wanted: results.Wanted)
+  | combination(id: Text, rank: Size)
+
+type Outcome =
+  | tenders(tenders.TendersResponse)
+  | tender(tenders.TenderResponse)
+  | traffic(tenders.TrafficResponse)
+  | carriers(carriers.CarriersResponse)
+  | invitations(carriers.InvitationsResponse)
+  | tariff(Tariff)
+  | offers(results.OffersResponse)
+  | ranking(report.RankingResponse)
+  | combination(report.Chosen)
+  | refused(error.Error)
+
+fn reply_to(state: State, viewer: Viewer, get: Get) -> Outcome {
+  match get {
+    :tenders => :tenders(tenders.list_reply(state, viewer))
+    :tender(id) => :tender(tenders.tender_reply(state, viewer, id))
+    :traffic(id) => :traffic(tenders.traffic_reply(state, viewer, id))
+    :carriers(id) => :carriers(carriers.carriers_reply(state, viewer, id))
+    :invitations(wanted) => :invitations(carriers.invitations_reply(state, viewer, wanted))
+    :tariff(id) => :tariff(access.own_tariff(state, viewer, id))
+    :offers(id) => :offers(results.offers_reply(state, viewer, id))
+    :ranking(id, wanted) => :ranking(results.ranking_reply(state, viewer, id, wanted))
+    :combination(id, rank) => :combination(results.chosen_at(state, viewer, id, rank))
+  }
+}
+
+fn outcome_of(state: State, viewer: Viewer, get: Get) -> Outcome {
+  reply_to(state, viewer, get) catch refusal { :refused(refusal) }
+}
+
+// Swapping a sealed tariff for another makes no difference to anyone but its carrier.
+pub fn tariff_is_hidden(
+  edit state: State,
+  viewer: Viewer,
+  get: Get,
+  id: Text,
+  carrier: Text,
+  other: Tariff,
+) -> ProofOnly<Bool> fails nothing {
+  claim result
+
+  if viewer.member() == carrier or not state.tariffs.has((id, carrier)) { return proof_only(true) }
+  before = outcome_of(state, viewer, get)
+  state.tariffs.put((id, carrier), Private(carrier, other))
+  proof_only(identical(before, outcome_of(state, viewer, get)))
+}
+
+// A tender's traffic makes no difference to anyone but its buyer. Nor do its results, which hold a
+// copy of each tariff.
+pub fn traffic_and_results_are_hidden(
+  edit state: State,
+  viewer: Viewer,
+  get: Get,
+  id: Text,
+  other_traffic: Traffic,
+  other_results: Results,
+) -> ProofOnly<Bool> fails nothing {
+  claim result
+
+  buyer = state.tenders.get(id)?.buyer else return proof_only(true)
+  if viewer.member() == buyer or state.traffic.get(id)?.owner != some(buyer) {
+    return proof_only(true)
+  }
+
+  before = outcome_of(state, viewer, get)
+  state.traffic.put(id, Private(buyer, other_traffic))
+  state.results.put(id, Private(buyer, other_results))
+  proof_only(identical(before, outcome_of(state, viewer, get)))
+}

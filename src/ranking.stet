@@ -64,9 +64,9 @@ fn choices(offer_count: Size, max_size: Size) -> List<List<Size>> {
       if is_choice(members, offer) and members.size <= max_size { found.has(members) }
     }
 
-    invariant found.all_distinct(members => members)
-
     longer = found.filter(members => members.size < max_size).map(members => members + [offer])
+
+    // A choice either leaves this offer out, or is a shorter choice with this offer at its end.
     prove every members: List<Size> {
       if is_choice(members, offer + 1) and members.size <= max_size {
         found.has(members) or longer.has(members)
@@ -74,11 +74,8 @@ fn choices(offer_count: Size, max_size: Size) -> List<List<Size>> {
     } by {
       if members.last() == some(offer) {
         spec rest = members[..members.size - 1]
-        prove is_choice(rest, offer)
         prove found.has(rest)
         prove members == rest + [offer]
-      } else {
-        prove is_choice(members, offer)
       }
     }
 
@@ -181,6 +178,8 @@ pub fn rank(offers: [Offer], month: Month, max_carriers: Size) -> List<Combinati
   for at, members in candidates {
     invariant every it in ranked { candidates[..at].has(it.members) }
     invariant ranked.all_distinct(it => it.members)
+
+    // No workable candidate has been passed over.
     invariant every done in candidates[..at] {
       if is_workable(done, offers, month.demand) {
         any it in ranked { it.members == done }

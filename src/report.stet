@@ -171,18 +171,7 @@ pub proof fn page_agrees_with_ranking(
 
   if choose(results, traffic, rank) is some(chosen) {
     month = Month.new(traffic)
-    prove month.demand.size == traffic.size
-      and every at, mbps in traffic { month.demand[at] == mbps }
-    prove chosen.traffic == traffic
-    prove Month.new(chosen.traffic) == month
-    prove ranking.is_judged_rightly(chosen.combination, results.offers, month.demand)
-    prove ranking.is_priced_rightly(chosen.combination, results.offers, month)
     prove chosen.combination.is_recommended
       == ranking.has_room_without_any(chosen.tariffs, month.demand)
-    prove chosen.combination.is_recommended == every down in 0..chosen.tariffs.size {
-      every mbps in traffic {
-        mbps <= chosen.tariffs.without(down).sum(it => it.capacity_mbps)
-      }
-    }
   }
 }

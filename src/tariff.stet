@@ -83,6 +83,7 @@ fn usage(loads: [Mbps], free: Size) -> Mbps {
 
   var low: Mbps = 0, high: Mbps = max_mbps
   while low < high {
+    // `high` leaves few enough intervals above it.
     invariant low <= high and loads.count(load => load > high) <= free
 
     // Anything below `low` would leave too many intervals above it.
@@ -185,10 +186,7 @@ proof fn lines_are_cost_rounded(lines: [Line], tiers: [Tier], billed: Int, count
       - range_list(0, count).sum(i => tier_cost(tiers, i, billed))
   ).abs() <= 50 * count
 
-  if count > 0 {
-    lines_are_cost_rounded(lines, tiers, billed, count - 1)
-    prove (lines[count - 1].amount.units * 100 - tier_cost(tiers, count - 1, billed)).abs() <= 50
-  }
+  if count > 0 { lines_are_cost_rounded(lines, tiers, billed, count - 1) }
 }
 
 // The search takes the cost of a region's lowest levels as a floor under all of it.

@@ -112,6 +112,23 @@ test "four carriers get the cheapest of all the levels whose bursts can be cover
   }
 }
 
+type FewTariffs = List<Tariff> where 1 <= it.size <= 4
+
+// A panic in the search would leave a tender unranked, whichever carrier's tariff caused it.
+test "any tariffs that can be sealed are steered, and billed no more than was planned" (
+  tariffs: FewTariffs,
+  samples: traffic.Samples,
+  growth: traffic.Growth,
+) {
+  capacity = tariffs.sum(it => Int(it.capacity_mbps))
+  largest = min(capacity * 100 / max(100 + growth, 1), traffic.max_mbps)
+  month = Month.new(samples.map(mbps => Mbps(min(mbps, largest))), growth)
+  plan = cheapest_plan(tariffs, month)
+  for i, invoice in replay.run(tariffs, month, plan).invoices {
+    expect invoice.billed_mbps <= plan.levels[i]
+  }
+}
+
 // Tight capacity is the hard case, since most bursts then need several carriers.
 test "in a full month, a plan is billed as planned, and a longer search saves under 0.2%" {
   var rng = random.new(u64(each(0..10)))

@@ -44,6 +44,10 @@ pub fn rank_tender(job: jobs.Job<Text>) -> Results? {
     last access.unseal(_, id) returned some(unsealed) and id == job.value and given == unsealed
   }
 
+  claim if succeeds and result is some(results) {
+    any results_for(_) returned made { results == made }
+  }
+
   unsealed = try access.unseal(database.state(), job.value)
   cores.compute(() => results_for(unsealed))
     else fail error.unavailable("the replay was interrupted")
@@ -63,6 +67,10 @@ fn results_for(tender: Unsealed) -> Results {
 }
 
 fn save(edit state: State, edit _tx: Tx, id: Text, answer: Results?) {
+  claim if answer is some(results) and (old state).tenders.get(id) is some(tender) {
+    state.results.row(id) == some(Private(tender.buyer, results))
+  }
+
   results = answer else return
   var tender = state.tenders.get(id) else return  // It was deleted during the replay.
   if tender.status != :replaying { panic("a tender has one job, which is added at closing") }

@@ -304,7 +304,8 @@ test "at closing the buyer gets the tariffs and the ranking, and a carrier gets 
 test "a tender is ranked with as many carriers as its buyer allowed" with scenarios {
   with_server(() => {
     ann = sign_up("ann")
-    (limit, count) = each((2, 15), (3, 25), (4, 30))
+    (entrants, limit, count) =
+      each((5, 2, 15), (5, 3, 25), (5, 4, 30), (16, 2, 136), (16, 3, 696), (16, 4, 2516))
     body = json.object()
       .put("title", "Transit")
       .put("closes_at", "{Clock.now() + 1h}")
@@ -312,18 +313,19 @@ test "a tender is ranked with as many carriers as its buyer allowed" with scenar
       .put("max_carriers", limit)
       .finish()
     path = "/tenders/{ann.post("/tenders", body).text_at("id")}"
-    for name in ["go", "flo", "ed", "di", "cy"] { _ = enter(ann, path, name, flat(1000, 1)) }
+    for i in reverse 0..entrants { _ = enter(ann, path, "c{i.zero_pad(2)}", flat(1000, 1)) }
     wait_for_results(ann, path)
 
     ranking = ann.get("{path}/combinations")
     expect ann.get(path).int_at("max_carriers") == limit and ranking.int_at("count") == count
-    for at in 0..count {
+    expect ranking.int_at("combinations.size") == min(count, 50)
+    for at in 0..min(count, 50) {
       expect ranking.int_at("combinations.{at}.carriers.size") <= limit
     }
 
     // The pairs all tie, so they're in order of their names.
-    expect ranking.json_at("combinations.0.carriers") == `["cy","di"]`
-    expect ranking.json_at("combinations.9.carriers") == `["flo","go"]`
+    expect ranking.json_at("combinations.0.carriers") == `["c00","c01"]`
+    expect ranking.json_at("combinations.{entrants - 1}.carriers") == `["c01","c02"]`
   })
 }
 

@@ -12,11 +12,15 @@
 ## What must always hold
 1. In every interval, the traffic that's assigned adds up exactly to my demand.
 2. No carrier is ever given more than its capacity.
-3. A recommended combination can carry my peak with any one carrier down.
+3. A recommended combination can carry my peak with any one carrier down, and so can one whose forecast
+   says that it survives an outage.
 4. Each invoice follows that carrier's sealed tariff to the cent.
 5. Nobody else sees my tariff before closing, and no rival ever does.
 6. Only I can change my tariff, and nobody can once the tender has closed.
 7. A tender closes at its deadline and no sooner, and is ranked once, whatever crashes.
+8. My ranking has every combination within my limit that can carry the peak, and no other, each at the
+   total of its invoices.
+9. Carriers learn nothing of my traffic but its peak and its length, and nothing of my results.
 
 ## Other rules
 - A buyer may invite their own account, as to enter a contract that they already have.

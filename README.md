@@ -75,28 +75,54 @@ places. A tender at all of those limits, with hard tariffs, was ranked in about 
 
 ## What's proved
 
-- In every interval of a replay, the loads add up exactly to the demand, and each is within its
+These hold for every input, for calls that return. They trust sign-in, the store and the job queue.
+
+- **Schedules.** In every interval, the loads add up exactly to the demand, and each is within its
   carrier's capacity, whatever the search came up with.
-- Each invoice of a replay follows its carrier's tariff to the cent, for that carrier's loads, and the
-  replay's total is the sum of its invoices.
-- A ranked combination is recommended exactly when it can carry every interval with any one carrier
-  down. No carrier is in it twice. The recommended ones come first, and each kind is in order of total.
-- A stored tariff is only read for its own carrier, or by the job that ranks a tender that has closed.
-  Stored traffic and results are only read for their buyer, or the traffic by that job. This trusts sign-in.
-- Only its carrier changes a tariff, and only before the deadline, except that it's deleted with its
-  tender. A tender's terms and traffic never change, it never closes early or reopens, and its results
-  are never replaced. These are checked again at every change.
+- **Invoices.** Each one on a combination's page follows the named carrier's tariff to the cent, for
+  that carrier's loads in the schedule. The page's total is the sum of its invoices.
+- **The ranking** is made from the tender's stored traffic, its `max_carriers` and every tariff that's
+  stored for it. It has each combination within that limit that can carry the peak, once, and nothing
+  else. No carrier is in a combination twice, and each total is what its replay bills. The recommended
+  ones come first, and each kind is in order of total, and then of size.
+- **`recommended`** is true exactly when the combination can carry every interval with any one carrier
+  down. The list and a combination's own page both show that, and they show the same total.
+- **A forecast** has the grown traffic's peak. It says `survives_outage` exactly when that traffic fits
+  with any one carrier down, and has a `total` exactly when it fits with all of them up. The total is
+  what a replay of it bills.
+- **The cost that the search compares** for a carrier's usage is within half a cent per tier of the
+  invoice for that usage, and never falls as usage rises.
+- **Secrets.** A stored tariff is only read for its own carrier, or by the job that ranks a tender that
+  has closed. Stored traffic and results are only read for their buyer, or the traffic by that job.
+  No GET's reply or refusal depends on what's in someone else's stored tariff, traffic or results. So
+  the buyer learns of tariffs only from the results. That covers the GETs that src/privacy.stet lists,
+  and says nothing of timing, such as how long a tender stays `replaying`.
+- **Changes.** Only its carrier changes a tariff, and only before the deadline, except that it's deleted
+  with its tender. A tender's terms and traffic never change, it never closes early or reopens, and its
+  results are never replaced. These are checked again at every change.
+
+The proofs of replies stop at the records that are sent, and don't cover their JSON.
+
+## What's checked at every change
+
+The quotas of 100 tenders for a buyer and 16 carriers for a tender.
 
 ## What's only tested
 
-- That steering is cheap. On small months, up to three carriers cost exactly the least that any routing
-  could, and four rarely miss a way to hide their bursts. On larger ones, a search ten times as long
-  saved under 0.2% where prices were close, and under 1% where they were very unequal. That's no
-  guarantee: in a wider trial by hand, with four carriers and tight capacity, it once saved 1.4%.
-- That no combination is missing from the ranking, and that each one's total is that of its invoices.
-- That the routes give the right tender's traffic and tariffs to the proved code, and send its answers
-  under the right names. test/largest.py checks the built server's answers with arithmetic of its own.
-- The forecasts, the quotas, who may see a tender's terms and carriers, and that no reply before closing
-  gives a tariff away.
+- That steering is cheap. On small months, it's compared with a plain search that shares none of its
+  code, at whole and fractional prices. Before rounding, up to three carriers cost exactly the least
+  that any routing could, and so did four in a thousand fixed months. In a run by hand of 300,000
+  months, four carriers missed the least in one. On larger months, a search ten times as long saved
+  under 0.2% where prices were close, and under 1% where they were very unequal. That's no guarantee:
+  in a wider trial by hand, with four carriers and tight capacity, it once saved 1.4%.
+- That the search doesn't panic on any tariffs that can be sealed, and that its plans are billed no
+  more than it expected.
+- That the routes store what was sent, pass the right caller, tender and inputs to the proved code, and
+  send its answers under the right names. test/largest.py checks the built server's answers with
+  arithmetic of its own.
+- The list of offers, the order and pages of invitations, the usual growths, and that a last tie in the
+  ranking goes by the carriers' names.
+- Who may see a tender's terms and carriers, that no write's reply gives a secret away, and that a rival
+  can't tell whether a carrier has sealed.
 - That a tender does get ranked, with every tariff that was acknowledged, through crashes, disk faults
   and races with the deadline.

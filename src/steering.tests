@@ -86,6 +86,13 @@ test "four carriers find the cheapest levels when every unbilled interval counts
   expect cost(tariffs, [16, 15, 13, 13, 11, 10, 9, 9, 8, 6, 3, 2]) == 767
 }
 
+// Each burst takes two of the small carriers, and the large one is billed for the 10,000 that's
+// left.
+test "three small carriers share bursts beside a large one that has no unbilled intervals" {
+  tariffs = List.filled(3, flat(10_000, 2, unbilled: 10)) + [flat(100_000, 1, unbilled: 0)]
+  expect cost(tariffs, List<Mbps>.filled(17, 1000) + [30_000, 29_000, 28_000]) == 10_000
+}
+
 // These are fixed seeds, since four carriers can miss a cover in a rare month.
 test "four carriers cost the least in each of a thousand small months" {
   var rng = random.new(u64(each(0..10)))

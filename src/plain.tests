@@ -3,7 +3,7 @@
 import ./tariff { Tariff }
 import ./traffic { Mbps }
 
-fn free_intervals(tariff: Tariff, intervals: Size) -> Int {
+pub fn free_intervals(tariff: Tariff, intervals: Size) -> Int {
   intervals * tariff.unbilled_percent.units / 10_000
 }
 

@@ -119,6 +119,38 @@ test "four carriers get the cheapest of all the levels whose bursts can be cover
   }
 }
 
+// One carrier's load in each interval. It stays at one level, except that it spends all of its
+// unbilled intervals at or near its capacity, somewhere among the first `busy`.
+fn planted_loads(edit rng: random.Rng, tariff: Tariff, intervals: Size, busy: Size) -> List<Mbps> {
+  capacity = tariff.capacity_mbps
+  level = if rng.below(2) == 0 { 0 } else { rng.below(capacity / 2 + 1) }
+  free = plain.free_intervals(tariff, intervals)
+  spread = [0, capacity / 10, capacity - level][rng.below(3)]
+  var loads = List<Mbps>.filled(intervals, level)
+  for at in 0..free { loads[at] = capacity - rng.below(spread + 1) }
+  rng.shuffle(edit loads[..max(busy, free)])
+  loads
+}
+
+// These months are too large for the search to exhaust, or for a plain one to solve. So each is
+// made by adding up a routing. The seeds are fixed, since the search is bounded and can miss.
+test "a large month costs at most 1% more than the routing that it was made from" {
+  var rng = random.new(u64(each(0..30)))
+  for _ in 0..100 {
+    tariffs = List.filled_by([2, 3, 4, 4, 4][rng.below(5)], _ => Tariff {
+      ..fractional_tariff(edit rng, 20_000),
+      unbilled_percent: tariff.Percent([0, 2, 5, 5, 10, 10, 20][rng.below(7)]),
+    })
+
+    intervals = [30, 96, 744, traffic.max_intervals][rng.below(4)]
+    busy = intervals / (1 + rng.below(5))
+    by_carrier = tariffs.map(tariff => planted_loads(edit rng, tariff, intervals, busy))
+    routing = List.filled_by(intervals, at => by_carrier.map(loads => loads[at]))
+    demand = routing.map(loads => Mbps(loads.sum()))
+    expect steered_cost(tariffs, demand) * 100 <= plain.bill(tariffs, routing) * 101
+  }
+}
+
 type FewTariffs = List<Tariff> where 1 <= it.size <= 4
 
 // A panic in the search would leave a tender unranked, whichever carrier's tariff caused it.

@@ -5,7 +5,7 @@
 // unbilled interval of each. Taking the smallest group first can strand one carrier's intervals
 // with no partner left, so this plans ahead by *weightings*.
 //
-// A weighting says that each carrier's unbilled intervals are worth 0, 1 or 2. Every burst then
+// A weighting gives each carrier's unbilled intervals a worth, from 0 to 4. Every burst then
 // costs at least the worth of the cheapest group that can carry it, and all of the bursts can't
 // cost more than the unbilled intervals are worth. What's left over is that weighting's *slack*.
 // The bursts can't fit if any slack is negative, and a group is chosen only if it leaves none
@@ -17,16 +17,45 @@ import ./traffic { Month }
 pub const largest_combination = 4
 
 const group_count = 1 << largest_combination
-const weighting_count = 81  // 3 to the power of `largest_combination`
+
+// The cheapest group only changes where two groups are worth the same, so a slack is at its worst
+// where as many of them tie as can. For four carriers, that's at these weights, in any order. With
+// all of them, bursts that leave no slack negative would fit if an interval could be divided.
+// Without one, the search can spend all of its time on levels that are nowhere near to fitting.
+const tying_weights: List<List<Int>> = [
+  [0, 0, 0, 1],
+  [0, 0, 1, 1],
+  [0, 1, 1, 1],
+  [0, 1, 1, 2],
+  [1, 1, 1, 1],
+  [1, 1, 1, 2],
+  [1, 1, 1, 3],
+  [1, 1, 2, 2],
+  [1, 1, 2, 3],
+  [1, 1, 2, 4],
+  [1, 2, 2, 3],
+  [1, 2, 3, 4],
+]
+
+// Carrier i's weight is digit i of the number, in base 5.
+fn weights_of(number: Size) -> List<Int> {
+  List.filled_by(largest_combination, carrier => number / Int(5).pow(carrier) % 5)
+}
+
+const weightings: List<List<Int>> = List.filled_by(Int(5).pow(largest_combination), weights_of)
+  .filter(weights => tying_weights.has(weights.sorted()))
+
+const weighting_count = 101
+
+expect weightings.size == weighting_count
 
 type ByWeighting = [Int; weighting_count]
 
-// Carrier i's weight is digit i of the weighting's number, in base 3.
 fn worth_of(group: Group) -> ByWeighting {
   var worth: ByWeighting = [0; weighting_count]
-  for weighting in 0..weighting_count {
-    for carrier in 0..largest_combination {
-      if includes(group, carrier) { worth[weighting] += weighting / Int(3).pow(carrier) % 3 }
+  for w, weights in weightings {
+    for carrier, weight in weights {
+      if includes(group, carrier) { worth[w] += weight }
     }
   }
 

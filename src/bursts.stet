@@ -128,57 +128,38 @@ pub fn Allowance.may_cover(self, base: Int, headrooms: [Int]) -> Bool {
 }
 
 // Finds a group for each interval that's above the base, from the busiest down. With four
-// carriers, it can miss a way to do that in very rare, tight cases.
+// carriers, it isn't proved to find a way whenever there is one.
 pub fn Allowance.cover(self, base: Int, headrooms: [Int]) -> List<Burst>? {
   rungs = try @ladder(base, headrooms)
-  slack = try @slack(rungs)
-  first_try = share_out(rungs, slack, held_back: none)
-  if first_try.is_complete { return first_try.bursts }
-
-  // The weightings don't see every dead end, and most are avoided if one burst is a little shorter.
-  for held_back in 0..first_try.bursts.size {
-    retried = share_out(rungs, slack, held_back)
-    if retried.is_complete { return retried.bursts }
-  }
-
-  none
-}
-
-data Sharing { bursts: List<Burst>, is_complete: Bool }
-
-// Makes each burst as long as the slack allows, but one interval shorter at position `held_back`.
-fn share_out(rungs: [Rung], take slack: ByWeighting, held_back: Size?) -> Sharing {
-  var cheapest = worths[rungs[0].group], bursts = List<Burst>()
+  var slack = try @slack(rungs), cheapest = worths[rungs[0].group], bursts = List<Burst>()
   for at, rung in rungs {
     for w in 0..weighting_count { cheapest[w] = min(cheapest[w], worths[rung.group][w]) }
 
     var left = rung.intervals
     for able in reverse rungs[..at + 1] {
       if left == 0 { break }
-      worth = worths[able.group]
-      var intervals = affordable(slack, worth, cheapest, left)
-      if intervals == 0 { continue }
-      if held_back == some(bursts.size) { intervals -= 1 }
-      for w in 0..weighting_count { slack[w] -= intervals * (worth[w] - cheapest[w]) }
-      bursts.push(Burst { group: able.group, intervals })
+      intervals = spend(edit slack, worths[able.group], cheapest, left)
+      if intervals > 0 { bursts.push(Burst { group: able.group, intervals }) }
       left -= intervals
     }
 
-    if left > 0 { return Sharing { bursts, is_complete: false } }
+    if left > 0 { return none }
   }
 
-  Sharing { bursts, is_complete: true }
+  bursts
 }
 
-// How many of the `wanted` intervals the slack allows a group. The slack already allows for the
-// cheapest group, so only the difference comes out of it.
-fn affordable(slack: ByWeighting, worth: ByWeighting, cheapest: ByWeighting, wanted: Int) -> Int {
+// Gives a group as many of the `wanted` intervals as the slack allows, and returns how many. The
+// slack already allows for the cheapest group, so only the difference comes out of it.
+fn spend(edit slack: ByWeighting, worth: ByWeighting, cheapest: ByWeighting, wanted: Int) -> Int {
   var intervals = wanted
   for w in 0..weighting_count {
     if worth[w] > cheapest[w] {
       intervals = min(intervals, slack[w] / (worth[w] - cheapest[w]))
     }
   }
+
+  for w in 0..weighting_count { slack[w] -= intervals * (worth[w] - cheapest[w]) }
 
   intervals
 }

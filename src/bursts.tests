@@ -53,7 +53,7 @@ test "a cover carries every burst, within each carrier's unbilled intervals" (se
   expect_covered(drawn, cover(drawn.demand, drawn.headrooms, drawn.free) else return)
 }
 
-test "a dead end among four carriers is got round" {
+test "four carriers avoid a dead end when every unbilled interval is needed" {
   tight = Puzzle {
     demand: [11, 10, 8, 8, 6, 5, 4, 4, 3, 1],
     headrooms: [3, 2, 7, 1],
@@ -71,7 +71,7 @@ test "up to three carriers find a cover whenever there is one" (seed: u64) {
   expect (cover(demand, headrooms, free) is not none) == can_be_covered(demand, headrooms, free)
 }
 
-// These are fixed seeds, since a miss is still possible. It only costs a higher level.
+// These are fixed seeds, since no proof rules out a miss.
 test "four carriers miss no cover in five thousand puzzles" {
   var misses = 0
   for seed in 0..5000 {

@@ -75,7 +75,7 @@ test "up to three carriers cost the least in longer months, at fractional prices
   expect steered_cost(tariffs, demand) == plain.least_by_levels(tariffs, demand)
 }
 
-// The first way to share out the bursts at these levels is a dead end. The month once cost 864.
+// At these levels, most ways to share out the bursts are dead ends.
 test "four carriers find the cheapest levels when every unbilled interval counts" {
   tariffs = [
     flat(5, 97, unbilled: 39),
@@ -93,7 +93,7 @@ test "three small carriers share bursts beside a large one that has no unbilled 
   expect cost(tariffs, List<Mbps>.filled(17, 1000) + [30_000, 29_000, 28_000]) == 10_000
 }
 
-// These are fixed seeds, since four carriers can miss a cover in a rare month.
+// These are fixed seeds, since no proof says that four carriers find every cover.
 test "four carriers cost the least in each of a thousand small months" {
   var rng = random.new(u64(each(0..10)))
   for _ in 0..100 {

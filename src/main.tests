@@ -549,6 +549,20 @@ test "a carrier that deletes its account leaves open tenders, and stays in close
   })
 }
 
+test "a carrier that has deleted its account isn't ranked, even if the server stops at once"
+    with scenarios {
+  with_server(() => {
+    ann = sign_up("ann")
+    path = open_tender(ann, closes_in: 1m)
+    expect enter(ann, path, "cy", flat(1000, 2)).delete("/me").status() == 204
+    kill()
+    wait(2m)
+    start([])
+    wait_for_results(ann, path, 0s)
+    expect ann.get("{path}/offers").int_at("offers.size") == 0
+  })
+}
+
 test "invitations sent at the same time stop at the quota" with scenarios {
   with_server(() => {
     ann = sign_up("ann")

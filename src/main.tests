@@ -4,7 +4,7 @@ import tasks
 import server/access_test { Customer }
 import server/request_search
 import server/scenarios {
-  Reply, TestClient, anonymous, as_user, becomes_true, day, kill, start, wait,
+  Reply, TestClient, anonymous, as_user, becomes_true, day, kill, power_loss, start, wait,
 }
 import server/two_worlds
 import ./samples { flat, tiered }
@@ -560,6 +560,37 @@ test "a carrier that has deleted its account isn't ranked, even if the server st
     start([])
     wait_for_results(ann, path, 0s)
     expect ann.get("{path}/offers").int_at("offers.size") == 0
+  })
+}
+
+// Two carriers back out at once, one by each of the ways that there are.
+test "backing out counts if it's confirmed before the deadline, and never if it's sent after"
+    with scenarios {
+  with_server(() => {
+    ann = sign_up("ann")
+    path = open_tender(ann, closes_in: 1m)
+    deadline = json.decode<Moment>(ann.get(path).json_at("closes_at"))
+    carriers = ["cy", "di"].map(name => enter(ann, path, name, flat(1000, 2)))
+    routes: List<Text> = ["{path}/tariff", "/me"]
+    wait(deadline - Clock.now() - Duration.from_ms(each(1000, 32, 16, 8, 4, 0, -4)))
+    is_late = Clock.now() >= deadline
+    is_confirmed = tasks.map_index(2, i => {
+      carriers[i].delete(routes[i]).status() == 204 and Clock.now() < deadline
+    })
+
+    if each(false, true) {
+      power_loss()
+      wait(2m)
+      start([])
+    }
+
+    wait_for_results(ann, path, 1m)
+    offers = ann.get("{path}/offers")
+    for i, carrier in carriers {
+      is_opened = offers.contains("\"{carrier.name}\"")
+      if is_confirmed[i] { expect not is_opened }
+      if is_late { expect is_opened }
+    }
   })
 }
 

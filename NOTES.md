@@ -25,7 +25,8 @@
 ## Other rules
 - A buyer may invite their own account, as to enter a contract that they already have.
 - Deleting an account deletes its tenders, and takes it out of others' tenders that are still open.
-  A tender that has closed keeps the carrier's name and tariff.
+  Its tariffs leave those before the reply, and the rest follows shortly. A tender that has closed
+  keeps the carrier's name and tariff.
 - A tender's terms and traffic can't be changed, it can't be closed early, and an invitation can't be
   taken back. The buyer can delete the tender at any time, and its tariffs go with it.
 - A tariff that arrives at the very moment of `closes_at` is too late. That time is rounded down to a

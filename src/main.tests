@@ -527,9 +527,13 @@ test "no sequence of requests breaks a rule" (seed: request_search.Seed) with sc
 test "an old session needs the password to delete the account" with scenarios {
   with_server(() => {
     ann = sign_up("ann")
+    wait(10m)
+    expect ann.delete("/me").status() == 403
     wait(day)
     expect ann.delete("/me").status() == 403
+    expect ann.call("DELETE", "/me", `{"password":"bo's password"}`).status() == 403
     expect ann.call("DELETE", "/me", `{"password":"ann password"}`).status() == 204
+    expect ann.get("/tenders").status() == 401
   })
 }
 

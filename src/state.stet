@@ -54,13 +54,20 @@ pub InvitationIndexes is store.Indexes<CarrierKey, Invitation> {
   fn add_keys(edit self, key: CarrierKey, _invitation: Invitation) { @carrier.add(key.1) }
 }
 
+pub data TariffIndexes { carrier: store.Index<Text> }
+
+pub TariffIndexes is store.Indexes<CarrierKey, Private<Tariff>> {
+  fn add_keys(edit self, key: CarrierKey, _tariff: Private<Tariff>) { @carrier.add(key.1) }
+}
+
 // Each key begins with a tender's id. A `Private` row can only be read through access.stet.
 pub type State {
   pub tenders: store.Table<Text, Tender, store.InMemory, TenderIndexes> = store.Table(),
   pub traffic: store.Table<Text, Private<Traffic>> = store.Table(),
   pub invitations: store.Table<CarrierKey, Invitation, store.InMemory, InvitationIndexes> =
     store.Table(),
-  pub tariffs: store.Table<CarrierKey, Private<Tariff>> = store.Table(),
+  pub tariffs: store.Table<CarrierKey, Private<Tariff>, store.InMemory, TariffIndexes> =
+    store.Table(),
   pub results: store.Table<Text, Private<Results>> = store.Table(),
 }
 
@@ -82,15 +89,27 @@ pub fn State.remove_tender(edit self, id: Str) {
   _ = @tariffs.remove_range(:under(id))
 }
 
+fn State.leave_if_open(edit self, key: CarrierKey, now: Moment) {
+  if @is_open(key.0, now) {
+    @invitations.remove(key)
+    @tariffs.remove(key)
+  }
+}
+
+// Takes the user out of each open tender that they've sealed a tariff for. It leaves their other
+// invitations, since strangers can send any number of those.
+pub fn State.withdraw_tariffs(edit self, tx: Tx) {
+  for key in @tariffs.all_with_key(it => it.carrier, tx.user_id).keys() {
+    @leave_if_open(key, tx.now)
+  }
+}
+
 // Deletes a removed member's tenders, and takes them out of others' that are still open. The
 // library calls it as that member.
 pub fn State.remove_member(edit self, edit tx: Tx, _member_id: Str) {
   for id in @tenders.all_with_key(it => it.buyer, tx.user_id).keys() { @remove_tender(id) }
   for key in @invitations.all_with_key(it => it.carrier, tx.user_id).keys() {
-    if @is_open(key.0, tx.now) {
-      @invitations.remove(key)
-      @tariffs.remove(key)
-    }
+    @leave_if_open(key, tx.now)
   }
 }
 

@@ -81,6 +81,20 @@ test "a tender has to close in the future" with scenarios {
   })
 }
 
+fn post_closing_at(buyer: TestClient, closes_at: Str) -> Reply {
+  body = json.object().put("title", "Transit").put("closes_at", closes_at).put("traffic_mbps", [5])
+  buyer.post("/tenders", body.finish())
+}
+
+test "a tender can't close after the year 9999 in UTC" with scenarios {
+  with_server(() => {
+    ann = sign_up("ann")
+    refused = post_closing_at(ann, "9999-12-31T23:59:59-05:00")
+    expect refused.status() == 400 and refused.text_at("field") == "closes_at"
+    expect post_closing_at(ann, "9999-12-31T23:59:59.999999Z").status() == 201
+  })
+}
+
 test "traffic has to be one month at most, of samples that are in range" with scenarios {
   with_server(() => {
     ann = sign_up("ann")

@@ -1,6 +1,7 @@
 // These tests run the real server on a simulated network, disk and clock.
 import json
 import tasks
+import time
 import server/access_test { Customer }
 import server/request_search
 import server/scenarios {
@@ -92,6 +93,25 @@ test "a tender can't close after the year 9999 in UTC" with scenarios {
     refused = post_closing_at(ann, "9999-12-31T23:59:59-05:00")
     expect refused.status() == 400 and refused.text_at("field") == "closes_at"
     expect post_closing_at(ann, "9999-12-31T23:59:59.999999Z").status() == 201
+  })
+}
+
+test "any deadline that's accepted is shown to a carrier as that time, in RFC 3339" with scenarios {
+  with_server(() => {
+    (ann, cy) = (sign_up("ann"), sign_up("cy"))
+    for date in ["2028-02-29", "2262-04-12", "9999-12-30", "9999-12-31"] {
+      for clock in ["00:00:00", "23:59:59.9995"] {
+        for zone in ["Z", "+23:59", "-00:01", "-23:59"] {
+          sent = "{date}T{clock}{zone}"
+          opened = post_closing_at(ann, sent)
+          if date == "9999-12-31" and opened.status() == 400 { continue }
+          expect invite(ann, "/tenders/{opened.text_at("id")}", "cy").status() == 201
+          shown = cy.get("/invitations?limit=1").text_at("tenders.0.closes_at")
+          expect time.parse(shown) is some(read_back)
+            and time.parse(sent)?.ms() == some(read_back.ms())
+        }
+      }
+    }
   })
 }
 

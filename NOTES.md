@@ -30,7 +30,7 @@
 - A tender's terms and traffic can't be changed, it can't be closed early, and an invitation can't be
   taken back. The buyer can delete the tender at any time, and its tariffs go with it.
 - A tariff that arrives at the very moment of `closes_at` is too late. That time is rounded down to a
-  whole millisecond.
+  whole millisecond, and has to be before the year 10000 in UTC.
 - The traffic that's given counts as the whole month, however few samples it has.
 - Combinations of the same cost are ranked by the fewest carriers, and then by the carriers' names.
 - Invoices and the ranking are for a month in which no carrier is down.

@@ -1,6 +1,7 @@
 // The routes by which a buyer manages tenders.
 import error
 import json { Json }
+import time
 import server/http { Created, Reply, Request, Response, SignedIn }
 import server/private_rows { Private }
 import server/verbs { Verbs }
@@ -49,9 +50,12 @@ pub fn describe(id: Str, tender: Tender) -> TenderResponse {
   }
 }
 
+// A later time can be sent by way of an offset, but RFC 3339 can't show it in UTC.
+type Deadline = Moment where it.ms() <= time.max_millis, "must be before the year 10000, in UTC"
+
 data NewTender is Json {
   title: Title,
-  closes_at: Moment,
+  closes_at: Deadline,
   max_carriers: CombinationSize = 3,
   traffic_mbps: Samples,
 }

@@ -21,7 +21,7 @@ const group_count = 1 << largest_combination
 // The cheapest group only changes where two groups are worth the same, so a slack is at its worst
 // where as many of them tie as can. For four carriers, that's at these weights, in any order. With
 // all of them, bursts that leave no slack negative would fit if an interval could be divided.
-// Without one, the search can spend all of its time on levels that are nowhere near to fitting.
+// With too few, the search can spend all of its time on levels that are nowhere near to fitting.
 const tying_weights: List<List<Int>> = [
   [0, 0, 0, 1],
   [0, 0, 1, 1],

@@ -8,6 +8,20 @@
 - **How small is a small combination?** The buyer chooses 2, 3 or 4 carriers at most.
 - **Who sees a tariff after closing?** The buyer does. Rival carriers never do, and no carrier is
   told its rank.
+- **How close to the cheapest routing does a total have to be?** The search stops after a fixed amount
+  of work, and README.md says how far off that has been. Two mixes that close may be in the wrong
+  order. It could search for longer, or show a floor under each total.
+- **May a carrier see how long the replay takes?** It sees `replaying` and then `ranked`. That takes
+  about 0.02 s for 4 hard tariffs, 1 s for 8 and 30 s for 16, so it hints at how many rivals sealed.
+  Carriers could be shown just `closed`.
+- **Who may use a carrier's name?** Whoever signs up first, and a deleted account's name is free at once.
+  So a buyer who invites a name from an old ranking may reach a stranger. Names that only look alike
+  are allowed too. Names could be retired, or carriers approved.
+- **May a carrier refuse an invitation?** It can't, and anyone may send one, so strangers can bury its
+  real ones. Deleting an account with 200,000 of them held up all writes for 1.6 s. Carriers could
+  decline, or choose their buyers.
+- **May one buyer's ranking wait for another's?** Two tenders are ranked at a time, and buyers take
+  turns. So a small tender waited 30 s behind two of the largest. Small ones could have their own queue.
 
 ## What must always hold
 1. In every interval, the traffic that's assigned adds up exactly to my demand.

@@ -58,7 +58,7 @@ deadline or a read of results before the ranking gets 409. `GET /healthz` is for
 
 A buyer may keep 100 tenders. Each has up to 16 carriers and 8,928 samples (31 days at five minutes)
 of up to 1,000,000,000 Mbps. A tariff has up to 10 tiers, with prices of up to 10,000 and four decimal
-places. A tender at all of those limits, with hard tariffs, was ranked in about 20 seconds.
+places. A tender at all of those limits, with hard tariffs, was ranked in 20 to 30 seconds.
 
 ## How it bills and ranks
 
@@ -69,7 +69,8 @@ places. A tender at all of those limits, with hard tariffs, was ranked in about 
   can still do so with any one carrier down are `recommended` and come first, cheapest first. The rest
   follow for comparison, so rank 1 isn't recommended if `recommended_count` is 0.
 - **Steering** knows the whole month in advance, so a live router may do worse. It's a bounded search
-  on prices before rounding, so a total can be a little above the least that's possible.
+  on prices before rounding, so a total can be above the least that's possible. With four carriers,
+  that's rarely by more than 1%, but the reply doesn't say when it is.
 - **A forecast** scales each sample, rounds it up to a whole Mbps, and steers again under the same
   tariffs. It says whether an outage can still be survived. Its `total` is null if the traffic doesn't fit.
 
@@ -101,7 +102,8 @@ These hold for every input, for calls that return. They trust sign-in, the store
   with its tender. A tender's terms and traffic never change, it never closes early or reopens, and its
   results are never replaced. These are checked again at every change.
 
-The proofs of replies stop at the records that are sent, and don't cover their JSON.
+The proofs of replies stop at the records that are sent, and don't cover their JSON. A carrier's name
+in them is the one on its invitation, and it's only tested that this is the account's.
 
 ## What's checked at every change
 
@@ -111,10 +113,11 @@ The quotas of 100 tenders for a buyer and 16 carriers for a tender.
 
 - That steering is cheap. On small months, it's compared with a plain search that shares none of its
   code, at whole and fractional prices. Before rounding, up to three carriers cost exactly the least
-  that any routing could, and so did four in a thousand fixed months. In a run by hand of 300,000
-  months, four carriers missed the least in one. On larger months, a search ten times as long saved
-  under 0.2% where prices were close, and under 1% where they were very unequal. That's no guarantee:
-  in a wider trial by hand, with four carriers and tight capacity, it once saved 1.4%.
+  that any routing could, and so did four in a thousand fixed months. Each of 3,000 larger months, up to
+  full size, cost at most 1% more than the routing that it was made from. A search ten times as long
+  saved under 0.2% where prices were close, and under 1% where they were very unequal. That's no
+  guarantee: in runs by hand of 300,000 hard months with a known routing, 31 cost over 1% more than it,
+  and the worst 5.6% more.
 - That the search doesn't panic on any tariffs that can be sealed, and that its plans are billed no
   more than it expected.
 - That the routes store what was sent, pass the right caller, tender and inputs to the proved code, and
@@ -124,5 +127,6 @@ The quotas of 100 tenders for a buyer and 16 carriers for a tender.
   ranking goes by the carriers' names.
 - Who may see a tender's terms and carriers, that no write's reply gives a secret away, and that a rival
   can't tell whether a carrier has sealed.
+- That a tariff that's withdrawn in time stays unopened, as does one whose account is deleted in time.
 - That a tender does get ranked, with every tariff that was acknowledged, through crashes, disk faults
   and races with the deadline.

@@ -641,3 +641,39 @@ test "invitations sent at the same time stop at the quota" with scenarios {
     expect statuses.count(it => it == 201) == 16 and statuses.count(it => it == 409) == 2
   })
 }
+
+fn join_as(name: Str) -> Reply {
+  anonymous().post("/join", json.object().put("name", name).put("password", "a secret").finish())
+}
+
+test "a departed name is still taken, even if the server stops at once" with scenarios {
+  with_server(() => {
+    north = sign_up("north")
+    taken = join_as("north")
+    expect taken.status() == 409 and taken.text_at("error") == "taken"
+    expect north.delete("/me").status() == 204
+    kill()
+    start([])
+    for name in ["north", "NORTH"] {
+      refused = join_as(name)
+      expect refused.status() == 409 and refused.body == taken.body
+    }
+
+    expect join_as("north2").status() == 200
+  })
+}
+
+test "a departed name is taken in any case of any script, but ß isn't ss" with scenarios {
+  with_server(() => {
+    for name in ["Éclair", "Straße"] {
+      expect as_user(name).with_login(join_as(name)).delete("/me").status() == 204
+    }
+
+    for name in ["éCLAIR", "STRAßE"] {
+      refused = join_as(name)
+      expect refused.status() == 409 and refused.text_at("error") == "taken"
+    }
+
+    expect join_as("Strasse").status() == 200
+  })
+}

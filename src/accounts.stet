@@ -2,6 +2,7 @@
 import server/account
 import server/http { Anyone, NoLimit, Request, Response, SignedIn }
 import server/members
+import server/saved_state { Tx }
 import server/verbs { Verbs }
 import ./state { database, State }
 
@@ -38,7 +39,18 @@ fn leave(caller: SignedIn<Text>, request: Request) -> Response {
   database.write(request, caller, (state, tx) => {
     // `remove_member` runs later, and by then a deadline may have passed.
     state.withdraw_tariffs(tx)
-    members.remove_account(edit tx, tx.user_id, members.as_self(), database)
+    remove_account(edit tx)
     http.empty(204)
   })
+}
+
+pub fn remove_account(edit tx: Tx) {
+  // A name that's freed is taken again in the same change.
+  claim if succeeds {
+    after members.remove_account(_, id) returned _ {
+      (old tx).members.get(id) is some(member) and members.add_account(name: member.name) returned _
+    }
+  }
+
+  members.remove_account(edit tx, tx.user_id, members.as_self(), database)
 }

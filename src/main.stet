@@ -26,6 +26,13 @@ claim never uses private_rows.read_as except [access.viewer_for, access.writer_f
 claim never uses access.unseal except [closing.rank_tender]
 claim never uses private_rows.Private.read_for_index
 
+// Nobody gets a name that another account has held. These are the library's ways to free one, and
+// `accounts.remove_account` has the rest of the rule.
+claim never uses members.remove_account except [accounts.remove_account]
+claim never uses members.delete_account
+claim never uses members.change_name
+claim never uses members.set_name
+
 fn add_routes(edit router: http.Router<Text>) {
   accounts.add_routes(edit router)
   tenders.add_routes(edit router)

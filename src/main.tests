@@ -677,3 +677,61 @@ test "a departed name is taken in any case of any script, but ß isn't ss" with 
     expect join_as("Strasse").status() == 200
   })
 }
+
+// Whether these are one name is the library's choice, and no function in `unicode` agrees with it.
+const near_spellings: List<List<Text>> = [
+  ["Éclair", "éCLAIR", "E\u{301}clair", "eclair"],
+  ["Straße", "STRAẞE", "Strasse", "ſtraße"],
+  ["kilo", "KILO", "\u{212a}ilo", "ｋilo"],
+  ["ipek", "İpek", "i\u{307}pek", "ıpek"],
+  ["ΟΔΟΣ", "οδος", "οδοσ", "OΔOΣ"],
+  ["ᾳ", "ᾼ", "α\u{345}", "αι"],
+  ["می\u{200c}خواهم", "میخواهم", "می خواهم"],
+  ["a b", "a  b", "a b ", "ab"],
+  ["noc@north.example", "NOC@North.Example", "noc@north.example."],
+]
+
+// The names that begin with 1 show what happens while the account lives.
+test "leaving changes nothing about which spellings can be joined under" with scenarios {
+  with_server(() => {
+    spellings = each(near_spellings)
+    held = each(spellings.filter(it => not it.ends_with(" ")))
+    expect join_as("1{held}").status() == 200
+    expect as_user("leaver").with_login(join_as("2{held}")).delete("/me").status() == 204
+    if each(false, true) {
+      wait(2 * day)  // By now the store has erased what was removed.
+      power_loss()
+      start([])
+    }
+
+    for spelling in spellings {
+      (living, departed) = (join_as("1{spelling}"), join_as("2{spelling}"))
+      expect departed.status() == living.status()
+      if living.status() != 200 { expect departed.body == living.body }
+    }
+  })
+}
+
+test "whatever fails as an account is deleted, nobody else gets its name" with scenarios {
+  with_server(() => {
+    north = sign_up("north")
+    reply = simulate(() => north.delete("/me"))
+    expect join_as("north").status() == 409
+    if reply.end is :status(204) { expect north.get("/tenders").status() == 401 }
+  })
+}
+
+test "strangers who race an account's deletion don't get its name" with scenarios {
+  with_server(() => {
+    north = sign_up("north")
+    statuses = simulate(only: [], () => {
+      tasks.map_index(4, i => {
+        if i == 0 { return north.delete("/me").status() }
+        wait(Duration.from_ms(4 * (i - 1)))
+        join_as("north").status()
+      })
+    })
+
+    expect statuses == [204, 409, 409, 409]
+  })
+}

@@ -14,9 +14,6 @@
 - **May a carrier see how long the replay takes?** It sees `replaying` and then `ranked`. That takes
   about 0.02 s for 4 hard tariffs, 1 s for 8 and 30 s for 16, so it hints at how many rivals sealed.
   Carriers could be shown just `closed`.
-- **Who may use a carrier's name?** Whoever signs up first, and a deleted account's name is free at once.
-  So a buyer who invites a name from an old ranking may reach a stranger. Names that only look alike
-  are allowed too. Names could be retired, or carriers approved.
 - **May a carrier refuse an invitation?** It can't, and anyone may send one, so strangers can bury its
   real ones. Deleting an account with 200,000 of them held up all writes for 1.6 s. Carriers could
   decline, or choose their buyers.
@@ -35,6 +32,7 @@
 8. My ranking has every combination within my limit that can carry the peak, and no other, each at the
    total of its invoices.
 9. Carriers learn nothing of my traffic but its peak and its length, and nothing of my results.
+10. Once a name is mine, nobody else ever gets it, even after I leave.
 
 ## Other rules
 - A buyer may invite their own account, as to enter a contract that they already have.

@@ -60,6 +60,17 @@ A buyer may keep 100 tenders. Each has up to 16 carriers and 8,928 samples (31 d
 of up to 1,000,000,000 Mbps. A tariff has up to 10 tiers, with prices of up to 10,000 and four decimal
 places. A tender at all of those limits, with hard tariffs, was ranked in 20 to 30 seconds.
 
+## Names
+
+A name is given out once. After its account is deleted, joining under it still gets 409 `taken`, even
+for its old owner, in just the spellings that were refused before, such as another case. Logging in
+under it and inviting it are refused as for a name that nobody ever had. What's kept for this is the
+name, under a new id that shows when it was made. Names that were freed before the service began
+to keep them are free.
+
+The service doesn't vet who is behind a name, and it allows names that only look alike. So a buyer and
+a carrier should confirm each other's names by other means.
+
 ## How it bills and ranks
 
 - **An invoice** drops the carrier's busiest `unbilled_percent` of intervals, rounded down to a whole
@@ -101,6 +112,8 @@ These hold for every input, for calls that return. They trust sign-in, the store
 - **Changes.** Only its carrier changes a tariff, and only before the deadline, except that it's deleted
   with its tender. A tender's terms and traffic never change, it never closes early or reopens, and its
   results are never replaced. These are checked again at every change.
+- **Names.** No code renames an account, and the one function that removes an account also gives its
+  name to a new placeholder, in the same change.
 
 The proofs of replies stop at the records that are sent, and don't cover their JSON. A carrier's name
 in them is the one on its invitation, and it's only tested that this is the account's.
@@ -128,5 +141,7 @@ The quotas of 100 tenders for a buyer and 16 carriers for a tender.
 - Who may see a tender's terms and carriers, that no write's reply gives a secret away, and that a rival
   can't tell whether a carrier has sealed.
 - That a tariff that's withdrawn in time stays unopened, as does one whose account is deleted in time.
+- That a placeholder keeps the same spellings taken as its account did, through crashes and races, that
+  nobody can log in as one or invite one, and that the account's id and password are erased.
 - That a tender does get ranked, with every tariff that was acknowledged, through crashes, disk faults
   and races with the deadline.

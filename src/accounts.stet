@@ -44,6 +44,8 @@ fn leave(caller: SignedIn<Text>, request: Request) -> Response {
   })
 }
 
+// Leaves a placeholder in the account's stead, which is a new member with its name and no password.
+// So the library goes on refusing that name, by its own rules for which spellings are the same.
 pub fn remove_account(edit tx: Tx) {
   // A name that's freed is taken again in the same change.
   claim if succeeds {
@@ -52,5 +54,13 @@ pub fn remove_account(edit tx: Tx) {
     }
   }
 
+  name = (tx.members.get(tx.user_id) else panic("a change's caller is a member")).name
   members.remove_account(edit tx, tx.user_id, members.as_self(), database)
+  _ = members.add_account(edit tx, name, members.no_password(), database)
+}
+
+// This doesn't find a placeholder. The library calls any member who has no password `invited`.
+pub fn by_name(tx: Tx, name: Str) -> members.Member? {
+  member = try tx.members.by_name(name)
+  if member.invited { none } else { member }
 }

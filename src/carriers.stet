@@ -4,6 +4,7 @@ import json { Json }
 import server/http { Created, Reply, Request, Response, SignedIn }
 import server/verbs { Verbs }
 import ./access { Viewer }
+import ./accounts
 import ./state { database, Invitation, State }
 import ./tenders { TenderResponse }
 
@@ -19,7 +20,7 @@ pub data CarrierResponse is Json { name: Text, has_sealed: Bool }
 fn invite(caller: SignedIn<Text>, request: Request, id: Str, new: NewCarrier) -> Response {
   database.write(request, caller, (state, tx) => {
     tenders.require_open(access.own_tender(state, access.writer_for(tx), id), tx.now)
-    carrier = tx.members.by_name(new.name)
+    carrier = accounts.by_name(tx, new.name)
       else fail error.with_field(error.bad_request("isn't the name of an account"), "name")
 
     if state.invitations.has((id, carrier.id)) {

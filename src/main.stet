@@ -33,6 +33,9 @@ claim never uses members.delete_account
 claim never uses members.change_name
 claim never uses members.set_name
 
+// The placeholder that holds a departed name mustn't be taken for an account.
+claim never uses members.Members.by_name except [accounts.by_name]
+
 fn add_routes(edit router: http.Router<Text>) {
   accounts.add_routes(edit router)
   tenders.add_routes(edit router)

@@ -678,6 +678,55 @@ test "a departed name is taken in any case of any script, but ß isn't ss" with 
   })
 }
 
+test "logging in under a departed name, or inviting it, is refused as for an unknown one"
+    with scenarios {
+  with_server(() => {
+    ann = sign_up("ann")
+    path = open_tender(ann)
+    name = each("north", "noc@north.example")
+    north = sign_up(name)
+    if name == "north" { expect invite(ann, path, name).status() == 201 }
+    expect north.delete("/me").status() == 204
+    if each(false, true) {
+      kill()
+      start([])
+    }
+
+    for password in ["{name}+password", ""] {
+      departed = anonymous().post("/login", "name={name}&password={password}", :form)
+      unknown = anonymous().post("/login", "name=nobody&password={password}", :form)
+      expect departed.status() == 401 and departed.text_at("error") == "bad_password"
+      expect departed.body == unknown.body
+    }
+
+    refused = invite(ann, path, name)
+    expect refused.status() == 400 and refused.body == invite(ann, path, "nobody").body
+  })
+}
+
+test "an account whose deletion is refused can still log in and be invited" with scenarios {
+  with_server(() => {
+    (ann, east) = (sign_up("ann"), sign_up("east"))
+    wait(11m)
+    expect east.call("DELETE", "/me", `{"password":"a wrong password"}`).status() == 403
+    expect invite(ann, open_tender(ann), "east").status() == 201
+    expect log_in("east").get("/invitations").int_at("tenders.size") == 1
+  })
+}
+
+test "a departed account's id and password are erased" with scenarios {
+  with_server(() => {
+    joined = join_as("north")
+    north = as_user("north").with_login(joined)
+    _ = open_tender(north)
+    traces: List<Text> = [joined.text_at("id"), "$argon2", "Transit for north"]
+    for text in traces { expect scenarios.count_files_containing(text) > 0 }
+    expect north.delete("/me").status() == 204
+    wait(2 * day)
+    for text in traces { expect scenarios.count_files_containing(text) == 0 }
+  })
+}
+
 // Whether these are one name is the library's choice, and no function in `unicode` agrees with it.
 const near_spellings: List<List<Text>> = [
   ["Éclair", "éCLAIR", "E\u{301}clair", "eclair"],
@@ -733,5 +782,14 @@ test "strangers who race an account's deletion don't get its name" with scenario
     })
 
     expect statuses == [204, 409, 409, 409]
+  })
+}
+
+test "of two sessions that delete an account at once, one is told that it's signed out"
+    with scenarios {
+  with_server(() => {
+    sessions = [sign_up("north"), log_in("north")]
+    statuses = simulate(only: [], () => tasks.map_index(2, i => sessions[i].delete("/me").status()))
+    expect statuses.sorted() == [204, 401] and join_as("north").status() == 409
   })
 }

@@ -793,3 +793,36 @@ test "of two sessions that delete an account at once, one is told that it's sign
     expect statuses.sorted() == [204, 401] and join_as("north").status() == 409
   })
 }
+
+// The status that a caller is shown on a tender, and on their newest invitation.
+fn statuses_shown(caller: TestClient, path: Str) -> List<Text> {
+  [caller.get(path).text_at("status"), caller.get("/invitations").text_at("tenders.0.status")]
+}
+
+test "a carrier is shown that a ranked tender has closed, whether or not it sealed" with scenarios {
+  with_server(() => {
+    (cdn, south) = (sign_up("cdn"), sign_up("south"))
+    path = open_tender(cdn, [100])
+    west = enter(cdn, path, "west", flat(100, 2, unbilled: 0))
+    expect invite(cdn, path, "south").status() == 201
+    expect cdn.get(path).text_at("status") == "open"
+    for carrier in [west, south] { expect statuses_shown(carrier, path) == ["open", "open"] }
+
+    wait_for_results(cdn, path)
+    ranking = cdn.get("{path}/combinations")
+    expect ranking.int_at("count") == 1 and ranking.json_at("combinations.0.total") == "200.00"
+    for carrier in [west, south] { expect statuses_shown(carrier, path) == ["closed", "closed"] }
+  })
+}
+
+test "a buyer that invites itself is shown that its tender is ranked" with scenarios {
+  with_server(() => {
+    (cdn, west) = (sign_up("cdn"), sign_up("west"))
+    path = open_tender(cdn, [100])
+    for name in ["cdn", "west"] { expect invite(cdn, path, name).status() == 201 }
+    wait_for_results(cdn, path)
+    expect cdn.get("/tenders").text_at("tenders.0.status") == "ranked"
+    expect statuses_shown(cdn, path) == ["ranked", "ranked"]
+    expect statuses_shown(west, path) == ["closed", "closed"]
+  })
+}

@@ -64,7 +64,7 @@ fn list_invitations(
 // The newest tender comes first.
 pub fn invitations_reply(state: State, viewer: Viewer, wanted: Wanted) -> InvitationsResponse {
   rows = state.invitations.all_with_key(it => it.carrier, viewer.member()).reversed()
-  page =
-    rows.page(wanted.from, wanted.limit, ((id, _), _) => tenders.tender_reply(state, viewer, id))
-  InvitationsResponse { tenders: page.items, next: page.next }
+  page = rows.page(wanted.from, wanted.limit, ((id, _), _) => id)
+  listed = page.items.map(id => tenders.tender_reply(state, viewer, id))
+  InvitationsResponse { tenders: listed, next: page.next }
 }

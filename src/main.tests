@@ -826,3 +826,45 @@ test "a buyer that invites itself is shown that its tender is ranked" with scena
     expect statuses_shown(west, path) == ["closed", "closed"]
   })
 }
+
+// What a carrier gets from every route that reads, or that names this tender.
+fn every_reply(carrier: TestClient, path: Str) -> List<Text> {
+  var replies = List<Text>()
+  for (method, pattern) in scenarios.served_routes() {
+    if method != "GET" and not pattern.starts_with("/tenders/:id") { continue }
+    body = match method {
+      "PUT" => json.encode(flat(1000, 1))
+      "POST" => `{"name":"south"}`
+      else => ""
+    }
+
+    reply = carrier.call(method, pattern.replace("/tenders/:id", path).replace(":rank", "1"), body)
+    headers = reply.header_text.lines().filter(line => not line.starts_with("date:"))
+    replies.push("{method} {pattern}: {headers} {reply.body}")
+  }
+
+  replies
+}
+
+test "no reply to a carrier changes when the ranking finishes" with scenarios {
+  with_server(() => {
+    (cdn, south) = (sign_up("cdn"), sign_up("south"))
+
+    // A buyer's tenders are ranked one at a time, so these keep the last one `replaying`.
+    deadline = Clock.now() + 1m
+    for _ in 0..99 { _ = open_tender(cdn, [100], deadline - Clock.now()) }
+    path = open_tender(cdn, [100], deadline + 5ms - Clock.now())
+    west = enter(cdn, path, "west", flat(100, 2, unbilled: 0))
+    expect invite(cdn, path, "south").status() == 201
+    carrier = each(west, south)
+
+    wait(deadline - Clock.now())
+    while cdn.get(path).text_at("status") == "open" {}
+    while_replaying = every_reply(carrier, path)
+    expect carrier.get("{path}/combinations").status() == 404
+    expect cdn.get(path).text_at("status") == "replaying"
+
+    wait_for_results(cdn, path, 0s)
+    for i, reply in every_reply(carrier, path) { expect reply == while_replaying[i] }
+  })
+}

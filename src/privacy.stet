@@ -1,6 +1,6 @@
-// Proves that no GET gives away a tariff, traffic or results to someone who may not see them.
-// Nothing calls this code. Each GET's handler only passes its inputs to a function that's named
-// here, so put any new logic in that function.
+// Proves that no GET gives away a tariff, traffic, results or the end of a ranking to someone who
+// may not see them. Nothing calls this code. Each GET's handler only passes its inputs to a
+// function that's named here, so put any new logic in that function.
 import error
 import server/private_rows { Private }
 import ./access { Viewer }
@@ -90,5 +90,27 @@ pub fn traffic_and_results_are_hidden(
   before = outcome_of(state, viewer, get)
   state.traffic.put(id, Private(buyer, other_traffic))
   state.results.put(id, Private(buyer, other_results))
+  proof_only(identical(before, outcome_of(state, viewer, get)))
+}
+
+// The change that ends a ranking makes no difference to anyone but the tender's buyer.
+pub fn end_of_ranking_is_hidden(
+  edit state: State,
+  viewer: Viewer,
+  get: Get,
+  id: Text,
+  saved: Results,
+) -> ProofOnly<Bool> fails nothing {
+  claim result
+
+  // A proof can't compare two walks of a table that has changed. So `list_reply` claims instead
+  // that it lists nobody else's tender.
+  if get is :tenders { return proof_only(true) }
+  var tender = state.tenders.get(id) else return proof_only(true)
+  if viewer.member() == tender.buyer or tender.status != :replaying { return proof_only(true) }
+  before = outcome_of(state, viewer, get)
+  tender.status = :ranked
+  state.results.put(id, Private(tender.buyer, saved))
+  state.tenders.put(id, tender)
   proof_only(identical(before, outcome_of(state, viewer, get)))
 }

@@ -91,6 +91,10 @@ fn list(caller: SignedIn<Text>, request: Request) -> TendersResponse {
 
 // The quota keeps this list short, so it has no pages.
 pub fn list_reply(state: State, viewer: Viewer) -> TendersResponse {
+  claim every shown in result.tenders {
+    state.tenders.get(shown.id)?.buyer == some(viewer.member())
+  }
+
   rows = state.tenders.all_with_key(it => it.buyer, viewer.member()).to_list()
   TendersResponse { tenders: rows.map(((id, tender)) => describe(id, tender)) }
 }

@@ -11,9 +11,6 @@
 - **How close to the cheapest routing does a total have to be?** The search stops after a fixed amount
   of work, and README.md says how far off that has been. Two mixes that close may be in the wrong
   order. It could search for longer, or show a floor under each total.
-- **May a carrier see how long the replay takes?** It sees `replaying` and then `ranked`. That takes
-  about 0.02 s for 4 hard tariffs, 1 s for 8 and 30 s for 16, so it hints at how many rivals sealed.
-  Carriers could be shown just `closed`.
 - **May a carrier refuse an invitation?** It can't, and anyone may send one, so strangers can bury its
   real ones. Deleting an account with 200,000 of them held up all writes for 1.6 s. Carriers could
   decline, or choose their buyers.
@@ -33,6 +30,7 @@
    total of its invoices.
 9. Carriers learn nothing of my traffic but its peak and its length, and nothing of my results.
 10. Once a name is mine, nobody else ever gets it, even after I leave.
+11. Nothing that a carrier is shown says whether my ranking has finished.
 
 ## Other rules
 - A buyer may invite their own account, as to enter a contract that they already have.

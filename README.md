@@ -43,7 +43,7 @@ api $buyer "$tender/combinations/1?growth=50"    # the invoices, and the cost of
 | `POST /tenders` | a buyer | Takes `title`, `closes_at`, `traffic_mbps` and `max_carriers` (2 to 4, or else 3) |
 | `GET /tenders` | a buyer | Their tenders |
 | `GET /invitations` | a carrier | The tenders that they're invited to, newest first. Takes `limit`, and `from`, which is the last page's `next` |
-| `GET /tenders/:id` | both | The terms, the peak, and the `status`: `open`, `replaying` or `ranked` |
+| `GET /tenders/:id` | both | The terms, the peak, and the `status`: `open`, and then `replaying` and `ranked` for the buyer, or `closed` for a carrier |
 | `DELETE /tenders/:id` | the buyer | Deletes the tender and all that's in it |
 | `GET /tenders/:id/traffic` | the buyer | The samples |
 | `POST`, `GET /tenders/:id/carriers` | the buyer | Invite an account by `name`, or see who's invited and who has sealed |
@@ -55,6 +55,9 @@ api $buyer "$tender/combinations/1?growth=50"    # the invoices, and the cost of
 
 A refusal has an `error` code and a `message`. What isn't yours gets 404, and a change after the
 deadline or a read of results before the ranking gets 409. `GET /healthz` is for a readiness check.
+
+A carrier isn't shown when the ranking ends, since the time that it takes hints at how many rivals
+sealed. The service doesn't hide how busy it is, though, and a long replay may slow its other replies.
 
 A buyer may keep 100 tenders. Each has up to 16 carriers and 8,928 samples (31 days at five minutes)
 of up to 1,000,000,000 Mbps. A tariff has up to 10 tiers, with prices of up to 10,000 and four decimal
@@ -108,7 +111,10 @@ These hold for every input, for calls that return. They trust sign-in, the store
   has closed. Stored traffic and results are only read for their buyer, or the traffic by that job.
   No GET's reply or refusal depends on what's in someone else's stored tariff, traffic or results. So
   the buyer learns of tariffs only from the results. That covers the GETs that src/privacy.stet lists,
-  and says nothing of timing, such as how long a tender stays `replaying`.
+  and says nothing of how long a reply takes.
+- **The end of a ranking.** Storing a tender's results and marking it `ranked` changes no reply or
+  refusal that those GETs give to anyone but its buyer. For `GET /tenders`, what's proved is that it
+  lists only the caller's own tenders.
 - **Changes.** Only its carrier changes a tariff, and only before the deadline, except that it's deleted
   with its tender. A tender's terms and traffic never change, it never closes early or reopens, and its
   results are never replaced. These are checked again at every change.
@@ -140,6 +146,8 @@ The quotas of 100 tenders for a buyer and 16 carriers for a tender.
   ranking goes by the carriers' names.
 - Who may see a tender's terms and carriers, that no write's reply gives a secret away, and that a rival
   can't tell whether a carrier has sealed.
+- That a carrier is shown `closed` and the buyer all three statuses, and that the refusals of a carrier's
+  writes don't change when the ranking ends.
 - That a tariff that's withdrawn in time stays unopened, as does one whose account is deleted in time.
 - That a placeholder keeps the same spellings taken as its account did, through crashes and races, that
   nobody can log in as one or invite one, and that the account's id and password are erased.

@@ -51,6 +51,12 @@ pub fn visible_tender(state: State, viewer: Viewer, id: Str) -> Tender {
   }
 }
 
+// Only the buyer sees a ranking end, since the time that it takes hints at how many sealed.
+pub fn visible_status(tender: Tender, viewer: Viewer) -> Str {
+  if tender.status != :open and tender.buyer != viewer.member() { return "closed" }
+  tender.status.name
+}
+
 pub fn own_traffic(state: State, viewer: Viewer, id: Str) -> Samples {
   stored = error.found(state.traffic.get(id))
   error.found(stored.read(viewer.reader)).mbps

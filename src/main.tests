@@ -265,7 +265,8 @@ test "after closing, a rival still can't tell what was sealed, or how it ranked"
     )
 
     wait(5m)
-    expect di.get(path).text_at("status") == "ranked"
+    expect ann.get(path).text_at("status") == "ranked"
+    expect di.get(path).text_at("status") == "closed"
     expect di.delete("{path}/tariff").status() == 409
     worlds.also_get(["{path}/combinations/1", "{path}/combinations/3/schedule"])
   })
@@ -298,7 +299,8 @@ test "a carrier learns nothing of the traffic but its peak and its length" with 
     path = "/tenders/{opened.text_at("id")}"
     expect invite(ann, path, "cy").status() == 201 and seal(cy, path, flat(1000, 2)).status() == 204
     wait(5m)
-    expect cy.get(path).text_at("status") == "ranked"
+    expect ann.get(path).text_at("status") == "ranked"
+    expect cy.get(path).text_at("status") == "closed"
     expect cy.delete("{path}/tariff").status() == 409
   })
 }

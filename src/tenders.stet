@@ -35,9 +35,9 @@ pub data TenderResponse is Json {
   peak_mbps: Int,
 }
 
-pub fn describe(id: Str, tender: Tender) -> TenderResponse {
+pub fn describe(id: Str, tender: Tender, viewer: Viewer) -> TenderResponse {
   Terms { buyer_name, title, closes_at, max_carriers, intervals, peak_mbps } = tender.terms
-  status = tender.status.name
+  status = access.visible_status(tender, viewer)
   TenderResponse {
     id,
     buyer: buyer_name,
@@ -79,7 +79,7 @@ fn create(caller: SignedIn<Text>, request: Request, new: NewTender) -> Response 
     tender = Tender { buyer: tx.user_id, terms }
     state.tenders.insert(id, tender)
     state.traffic.insert(id, Private(tx.user_id, Traffic { mbps: new.traffic_mbps }))
-    Created(describe(id, tender)).respond()
+    Created(describe(id, tender, access.writer_for(tx))).respond()
   })
 }
 
@@ -96,7 +96,7 @@ pub fn list_reply(state: State, viewer: Viewer) -> TendersResponse {
   }
 
   rows = state.tenders.all_with_key(it => it.buyer, viewer.member()).to_list()
-  TendersResponse { tenders: rows.map(((id, tender)) => describe(id, tender)) }
+  TendersResponse { tenders: rows.map(((id, tender)) => describe(id, tender, viewer)) }
 }
 
 fn show(caller: SignedIn<Text>, request: Request, id: Str) -> TenderResponse {
@@ -104,7 +104,7 @@ fn show(caller: SignedIn<Text>, request: Request, id: Str) -> TenderResponse {
 }
 
 pub fn tender_reply(state: State, viewer: Viewer, id: Str) -> TenderResponse {
-  describe(id, access.visible_tender(state, viewer, id))
+  describe(id, access.visible_tender(state, viewer, id), viewer)
 }
 
 pub data TrafficResponse is Json { traffic_mbps: List<Mbps> }

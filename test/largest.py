@@ -114,7 +114,9 @@ def main():
         began = time.monotonic()
         while call(buyer, "GET", path)["status"] != "ranked":
             assert time.monotonic() - began < 240, "the tender wasn't ranked"
+            assert call(tokens["carrier0"], "GET", path)["status"] == "closed"
             time.sleep(0.1)
+        assert call(tokens["carrier0"], "GET", path)["status"] == "closed"
         print(f"ranked in {time.monotonic() - began:.1f} s")
 
         ranking = []

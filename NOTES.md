@@ -1,21 +1,7 @@
 # Notes
 
 ## Open questions
-- **Are price tiers graduated?** They're taken to be: each Mbps is priced by the tier that it falls
-  in. A tariff in which reaching a tier reprices all of the traffic can't be written.
-- **Is the minimum commitment bandwidth or money?** It's taken to be Mbps that are paid for whether
-  or not they're used, at the tiers' prices.
-- **How small is a small combination?** The buyer chooses 2, 3 or 4 carriers at most.
-- **Who sees a tariff after closing?** The buyer does. Rival carriers never do, and no carrier is
-  told its rank.
-- **How close to the cheapest routing does a total have to be?** The search stops after a fixed amount
-  of work, and README.md says how far off that has been. Two mixes that close may be in the wrong
-  order. It could search for longer, or show a floor under each total.
-- **May a carrier refuse an invitation?** It can't, and anyone may send one, so strangers can bury its
-  real ones. Deleting an account with 200,000 of them held up all writes for 1.6 s. Carriers could
-  decline, or choose their buyers.
-- **May one buyer's ranking wait for another's?** Two tenders are ranked at a time, and buyers take
-  turns. So a small tender waited 30 s behind two of the largest. Small ones could have their own queue.
+None.
 
 ## What must always hold
 1. In every interval, the traffic that's assigned adds up exactly to my demand.
@@ -34,6 +20,7 @@
 
 ## Other rules
 - A buyer may invite their own account, as to enter a contract that they already have.
+- Anyone may invite a carrier, and it can't refuse an invitation.
 - Deleting an account deletes its tenders, and takes it out of others' tenders that are still open.
   Its tariffs leave those before the reply, and the rest follows shortly. A tender that has closed
   keeps the carrier's name and tariff.
@@ -41,6 +28,7 @@
   taken back. The buyer can delete the tender at any time, and its tariffs go with it.
 - A tariff that arrives at the very moment of `closes_at` is too late. That time is rounded down to a
   whole millisecond, and has to be before the year 10000 in UTC.
+- Two tenders are ranked at a time, and buyers take turns, so one buyer's ranking may wait for another's.
 - The traffic that's given counts as the whole month, however few samples it has.
 - Combinations of the same cost are ranked by the fewest carriers, and then by the carriers' names.
 - Invoices and the ranking are for a month in which no carrier is down.

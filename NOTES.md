@@ -1,7 +1,9 @@
 # Notes
 
 ## Open questions
-None.
+- **May an account be named like an email address?** It can join and buy, but nobody can invite it: the
+  library finds such a name only once the address is confirmed, and this service sends no mail. Those
+  names could be refused at joining, or be invited like any other.
 
 ## What must always hold
 1. In every interval, the traffic that's assigned adds up exactly to my demand.

@@ -67,9 +67,9 @@ places. A tender at all of those limits, with hard tariffs, was ranked in 20 to 
 
 A name is given out once. After its account is deleted, joining under it still gets 409 `taken`, even
 for its old owner, in just the spellings that were refused before, such as another case. Logging in
-under it and inviting it are refused as for a name that nobody ever had. What's kept for this is the
-name, under a new id that shows when it was made. Names that were freed before the service began
-to keep them are free.
+under it and inviting it are refused as for a name that nobody ever had. All that's kept for this is a
+*placeholder*, which has the name, no password, and a new id that shows when it was made. Names that
+were freed before the service began to keep them are free.
 
 The service doesn't vet who is behind a name, and it allows names that only look alike. So a buyer and
 a carrier should confirm each other's names by other means.

@@ -687,6 +687,8 @@ test "logging in under a departed name, or inviting it, is refused as for an unk
     path = open_tender(ann)
     name = each("north", "noc@north.example")
     north = sign_up(name)
+
+    // A living account can't be invited by a name that looks like an address (see NOTES.md).
     if name == "north" { expect invite(ann, path, name).status() == 201 }
     expect north.delete("/me").status() == 204
     if each(false, true) {

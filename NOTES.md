@@ -1,9 +1,7 @@
 # Notes
 
 ## Open questions
-- **May an account be named like an email address?** It can join and buy, but nobody can invite it: the
-  library finds such a name only once the address is confirmed, and this service sends no mail. Those
-  names could be refused at joining, or be invited like any other.
+None.
 
 ## What must always hold
 1. In every interval, the traffic that's assigned adds up exactly to my demand.
@@ -19,6 +17,11 @@
 9. Carriers learn nothing of my traffic but its peak and its length, and nothing of my results.
 10. Once a name is mine, nobody else ever gets it, even after I leave.
 11. Nothing that a carrier is shown says whether my ranking has finished.
+12. No outage of a given length costs more than the worst that I'm shown, and replaying that one gives
+    the same total.
+13. Through an outage the down carrier carries nothing, the loads add up exactly to demand within each
+    capacity, and each invoice follows its tariff to the cent.
+14. A recommended combination never gets `no_room`.
 
 ## Other rules
 - A buyer may invite their own account, as to enter a contract that they already have.
@@ -33,5 +36,11 @@
 - Two tenders are ranked at a time, and buyers take turns, so one buyer's ranking may wait for another's.
 - The traffic that's given counts as the whole month, however few samples it has.
 - Combinations of the same cost are ranked by the fewest carriers, and then by the carriers' names.
-- Invoices and the ranking are for a month in which no carrier is down.
+- The ranking, its totals and a combination's own page are for a month in which no carrier is down.
+- Failover orders are compared by their invoices, after rounding, so two that come to the same cent tie.
+- A lone carrier's outage has an empty `failover_order`, and has room only where the demand is 0.
+- An outage's parameter that's missing or isn't a number gets 400 before any 404 or 409. One that doesn't
+  fit the tender gets it after them, and the first of `carrier`, `start` and `intervals` is named.
+- Nobody can join under a name that contains `@`. An account that already has one can log in, buy and
+  leave, but can't be invited if its name looks like an email address.
 - Every price in a tender is in one currency, which the service doesn't name.

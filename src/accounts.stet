@@ -1,4 +1,5 @@
 // Signing up, logging in and leaving.
+import error
 import server/account
 import server/http { Anyone, NoLimit, Request, Response, SignedIn }
 import server/members
@@ -21,6 +22,11 @@ pub fn add_routes(edit router: http.Router<Text>) {
 
 // server/members limits these two itself.
 fn join(_: Anyone<NoLimit>, request: Request) -> Response {
+  // This service sends no mail, so it can't confirm that an address is its holder's.
+  if account.text_in(request, "name").has('@') {
+    fail error.bad_request("A name can't contain @.", code: "bad_name")
+  }
+
   members.sign_up_by_name(request, database)
 }
 

@@ -8,6 +8,7 @@ import server/scenarios {
   Reply, TestClient, anonymous, as_user, becomes_true, day, kill, power_loss, start, wait,
 }
 import server/two_worlds
+import server/verbs { Verbs }
 import ./samples { flat, tiered }
 import ./tariff { Tariff }
 
@@ -648,6 +649,69 @@ fn join_as(name: Str) -> Reply {
   anonymous().post("/join", json.object().put("name", name).put("password", "a secret").finish())
 }
 
+fn add_earlier_join(edit router: http.Router<Text>) {
+  router.write("POST /join", (_: http.Anyone<http.NoLimit>, request: http.Request) => {
+    members.sign_up_by_name(request, database)
+  })
+}
+
+// Stands in for the releases that let anyone join under a name with an @.
+fn serve_earlier_join() {
+  with saved_state.Store = database.open() {
+    http.serve(
+      "127.0.0.1",
+      8090,
+      http.Config {},
+      sign_in,
+      http.coded_errors,
+      add_earlier_join,
+      store: database.upkeep(),
+    )
+  }
+}
+
+fn either_release() -> u8 {
+  if Env.get("RELEASE") != "earlier" { return main() }
+  serve_earlier_join() catch _ { return 1 }
+  0
+}
+
+// The scene begins on today's server, with accounts that were made under these names before it.
+fn with_earlier_accounts(names: [Text], scenario: fn()) {
+  scenarios.run(either_release, settings: ["RELEASE=earlier"], () => {
+    for name in names { _ = sign_up(name) }
+    start(["RELEASE=current"])
+    scenario()
+  })
+}
+
+test "nobody joins under a name that contains an @, whether or not it's taken" with scenarios {
+  with_earlier_accounts(["noc@south.example"], () => {
+    for name in ["noc@north.example", "@north", "north@", "noc@south.example"] {
+      by_form = anonymous().post("/join", "name={name.percent_encode()}&password=a+secret", :form)
+      for refused in [join_as(name), by_form] {
+        expect refused.status() == 400 and refused.text_at("error") == "bad_name"
+      }
+    }
+
+    expect join_as("north.example").status() == 200
+    ann = sign_up("ann")
+    expect invite(ann, open_tender(ann), "north.example").status() == 201
+  })
+}
+
+test "an account that already has an @ in its name works as before" with scenarios {
+  with_earlier_accounts(["noc@north.example", "@north"], () => {
+    noc = log_in("noc@north.example")
+    path = open_tender(noc)
+    expect invite(noc, path, "noc@north.example").status() == 400
+    expect invite(noc, path, "@north").status() == 201
+    north = log_in("@north")
+    expect seal(north, path, flat(1000, 2)).status() == 204
+    for leaver in [north, noc] { expect leaver.delete("/me").status() == 204 }
+  })
+}
+
 test "a departed name is still taken, even if the server stops at once" with scenarios {
   with_server(() => {
     north = sign_up("north")
@@ -682,11 +746,11 @@ test "a departed name is taken in any case of any script, but ß isn't ss" with 
 
 test "logging in under a departed name, or inviting it, is refused as for an unknown one"
     with scenarios {
-  with_server(() => {
+  name = each("north", "noc@north.example")
+  with_earlier_accounts([name], () => {
     ann = sign_up("ann")
     path = open_tender(ann)
-    name = each("north", "noc@north.example")
-    north = sign_up(name)
+    north = log_in(name)
 
     // A living account can't be invited by a name that looks like an address (see NOTES.md).
     if name == "north" { expect invite(ann, path, name).status() == 201 }
@@ -746,11 +810,10 @@ const near_spellings: List<List<Text>> = [
 
 // The names that begin with 1 show what happens while the account lives.
 test "leaving changes nothing about which spellings can be joined under" with scenarios {
-  with_server(() => {
-    spellings = each(near_spellings)
-    held = each(spellings.filter(it => not it.ends_with(" ")))
-    expect join_as("1{held}").status() == 200
-    expect as_user("leaver").with_login(join_as("2{held}")).delete("/me").status() == 204
+  spellings = each(near_spellings)
+  held = each(spellings.filter(it => not it.ends_with(" ")))
+  with_earlier_accounts(["1{held}", "2{held}"], () => {
+    expect log_in("2{held}").delete("/me").status() == 204
     if each(false, true) {
       wait(2 * day)  // By now the store has erased what was removed.
       power_loss()

@@ -1,5 +1,5 @@
 // Slow, obvious answers for tests to compare with. These call none of the program's code, and each
-// cost is in hundredths of a cent, before any rounding.
+// cost is in hundredths of a cent, before any rounding, unless it's named as cents.
 import ./tariff { Tariff }
 import ./traffic { Mbps }
 
@@ -89,4 +89,67 @@ pub fn least_by_levels(tariffs: [Tariff], demand: [Mbps]) -> Int {
   }
 
   panic("the demand fits")
+}
+
+fn billed_mbps(tariff: Tariff, loads: [List<Mbps>], carrier: Size) -> Int {
+  falling = loads.map(row => row[carrier]).sorted().reversed()
+  max(falling[free_intervals(tariff, loads.size)], tariff.commit_mbps)
+}
+
+// What the invoices add up to, with each tier's line rounded.
+fn cents_for(tariffs: [Tariff], loads: [List<Mbps>]) -> Int {
+  var cents = 0
+  for carrier, tariff in tariffs {
+    var left = billed_mbps(tariff, loads, carrier)
+    for tier in reverse tariff.tiers {
+      mbps = max(left - tier.from_mbps, 0)
+      cents += (mbps * tier.price_per_mbps.units + 50) / 100
+      left -= mbps
+    }
+  }
+
+  cents
+}
+
+fn every_order(carriers: [Size]) -> List<List<Size>> {
+  if carriers.is_empty() { return [[]] }
+  var orders = List<List<Size>>()
+  for first in carriers {
+    for rest in every_order(carriers.filter(it => it != first)) { orders.push([first] + rest) }
+  }
+
+  orders
+}
+
+pub data FailedOver { order: List<Size>, loads: List<List<Mbps>>, cents: Int }
+
+// Replays an outage by the rules' own words, moving one Mbps at a time. Returns none if any traffic
+// would be dropped.
+pub fn fail_over(
+  tariffs: [Tariff],
+  schedule: [List<Mbps>],
+  down: Size,
+  start: Size,
+  intervals: Size,
+) -> FailedOver? {
+  billed = List.filled_by(tariffs.size, i => billed_mbps(tariffs[i], schedule, i))
+  var tried = List<FailedOver>()
+  for order in every_order(List<Size>.filled_by(tariffs.size, i => i).filter(i => i != down)) {
+    var loads = copy schedule
+    for at in start..start + intervals {
+      loads[at][down] = 0
+      for _ in 0..schedule[at][down] {
+        with_room = order.filter(i => loads[at][i] < tariffs[i].capacity_mbps)
+        in_first_round = with_room.filter(i => loads[at][i] < billed[i])
+        in_second_round = with_room.filter(i => schedule[at][i] > billed[i])
+        takers = in_first_round + in_second_round + with_room
+        taker = try takers.first()
+        loads[at][taker] += 1
+      }
+    }
+
+    tried.push(FailedOver { order, loads, cents: cents_for(tariffs, loads) })
+  }
+
+  tried.sorted_by(it => (it.cents, it.order[..]))[0]
 }

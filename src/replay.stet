@@ -110,6 +110,11 @@ pub fn run(tariffs: [Tariff], month: Month, plan: Plan) -> Replay {
   var loads = List<List<Mbps>>()
   for at, demand in month.demand { loads.push(split(demand, tariffs, plan.levels, groups[at])) }
 
+  bill(tariffs, loads)
+}
+
+// Invoices each carrier for a month of loads.
+pub fn bill(tariffs: [Tariff], take loads: List<List<Mbps>>) -> Replay {
   var invoices = List<Invoice>()
   for i, tariff in tariffs { invoices.push(tariff.invoice(loads.map(row => row[i]))) }
 

@@ -1,7 +1,9 @@
 // Tariffs and traffic for tests.
 import random
+import ./replay { Replay }
+import ./steering
 import ./tariff { Price, Tariff, Tier, UnbilledPercent }
-import ./traffic { Mbps }
+import ./traffic { Mbps, Month }
 
 pub fn tiered(
   capacity: Mbps,
@@ -61,4 +63,21 @@ pub fn fractional_tariff(edit rng: random.Rng, max_capacity: Size) -> Tariff {
 
   commit = if rng.below(2) == 0 { 0 } else { rng.below(capacity + 1) }
   tiered(capacity, tiers, tariff.Percent.units(rng.below(6000)), commit)
+}
+
+pub fn steered(tariffs: [Tariff], demand: [Mbps]) -> Replay {
+  month = Month.new(demand)
+  replay.run(tariffs, month, steering.cheapest_plan(tariffs, month))
+}
+
+// One to four small carriers, and a steered month. In half of these, it can lose any one of them.
+pub fn small_combination(edit rng: random.Rng, max_intervals: Size) -> (List<Tariff>, Replay) {
+  tariffs = List.filled_by([1, 2, 3, 3, 4, 4][rng.below(6)], _ => {
+    if rng.below(2) == 0 { small_tariff(edit rng, 20) } else { fractional_tariff(edit rng, 20) }
+  })
+
+  capacities = tariffs.map(it => Int(it.capacity_mbps)).sorted()
+  peak = capacities[..capacities.size - rng.below(2)].sum()
+  demand = List<Mbps>.filled_by(1 + rng.below(max_intervals), _ => rng.below(peak + 1))
+  (tariffs, steered(tariffs, demand))
 }

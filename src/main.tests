@@ -270,6 +270,9 @@ test "after closing, a rival still can't tell what was sealed, or how it ranked"
     expect di.get(path).text_at("status") == "closed"
     expect di.delete("{path}/tariff").status() == 409
     worlds.also_get(["{path}/combinations/1", "{path}/combinations/3/schedule"])
+    for route in ["outage", "outage/schedule"] {
+      worlds.also_get(["{path}/combinations/1/{route}?carrier=cy&start=0&intervals=1"])
+    }
   })
 }
 
@@ -443,6 +446,134 @@ test "a combination shows its cost at the usual growths, or at those asked for" 
   })
 }
 
+// Rank 1 will be all three carriers at 90.00, and rank 2 north and west. Returns the tender's path,
+// and west.
+fn open_three_way_tender(buyer: TestClient) -> (Text, TestClient) {
+  path = open_tender(buyer, [110, 110, 20, 100])
+  _ = enter(buyer, path, "east", flat(100, 3, unbilled: 25, commit: 20))
+  _ = enter(buyer, path, "north", flat(100, 1, unbilled: 25, commit: 10))
+  (path, enter(buyer, path, "west", flat(120, 2, unbilled: 25, commit: 10)))
+}
+
+// The scene is given the buyer, and the path of the ranking.
+fn with_three_way_ranking(scenario: fn(TestClient, Str)) {
+  with_server(() => {
+    ann = sign_up("ann")
+    (path, _) = open_three_way_tender(ann)
+    wait_for_results(ann, path)
+    scenario(ann, "{path}/combinations")
+  })
+}
+
+fn invoice_totals(page: Reply) -> List<Text> {
+  List.filled_by(page.int_at("invoices.size"), i => page.json_at("invoices.{i}.total"))
+}
+
+test "an outage fails over in the cheapest order, and changes only its own intervals"
+    with scenarios {
+  with_three_way_ranking((ann, ranking) => {
+    query = "carrier=west&start=3&intervals=1"
+    page = ann.get("{ranking}/1/outage?{query}")
+    expect page.body.starts_with(
+      `{"carrier":"west","start":3,"intervals":1,"failover_order":["north","east"],"total":160.00,`
+    )
+    expect invoice_totals(page) == ["60.00", "80.00", "20.00"]
+    expect page.json_at("invoices.0") == ann.get("{ranking}/1").json_at("invoices.0")
+    expect ann.get("{ranking}/1/outage/schedule?{query}").body
+      == `{"carriers":["east","north","west"],"loads_mbps":[[90,10,10],[20,80,10],[20,0,0],[20,80,0]]}`
+  })
+}
+
+test "failover orders that tie go to the first, and a carrier that's down keeps its commitment"
+    with scenarios {
+  with_three_way_ranking((ann, ranking) => {
+    east = "carrier=east&start=2&intervals=1"
+    expect ann.get("{ranking}/1/outage/schedule?{east}").json_at("loads_mbps.2") == "[0,10,10]"
+    tied = ann.get("{ranking}/1/outage?{east}")
+    expect tied.json_at("failover_order") == `["north","west"]` and tied.json_at("total") == "90.00"
+
+    west = "carrier=west&start=0&intervals=2"
+    expect ann.get("{ranking}/1/outage/schedule?{west}").json_at("loads_mbps")
+      == "[[100,10,0],[20,90,0],[20,0,0],[20,10,70]]"
+    page = ann.get("{ranking}/1/outage?{west}")
+    expect page.json_at("failover_order") == `["east","north"]` and page.json_at("total") == "90.00"
+    expect page.int_at("invoices.2.usage_mbps") == 0 and page.json_at("invoices.2.total") == "20.00"
+  })
+}
+
+test "an outage can last all month, and asking about one changes nothing" with scenarios {
+  with_three_way_ranking((ann, ranking) => {
+    before = ["1", "1/schedule"].map(part => ann.get("{ranking}/{part}").body)
+    rows = scenarios.stored_rows()
+
+    query = "carrier=north&start=0&intervals=4"
+    page = ann.get("{ranking}/1/outage?{query}")
+    expect page.json_at("failover_order") == `["west","east"]` and page.json_at("total") == "230.00"
+    expect invoice_totals(page) == ["60.00", "10.00", "160.00"]
+    expect ann.get("{ranking}/1/outage/schedule?{query}").json_at("loads_mbps")
+      == "[[100,0,10],[20,0,90],[20,0,0],[20,0,80]]"
+
+    expect ["1", "1/schedule"].map(part => ann.get("{ranking}/{part}").body) == before
+    expect scenarios.stored_rows() == rows
+  })
+}
+
+test "a combination that isn't recommended can be tried, and is refused where it lacks the room"
+    with scenarios {
+  with_three_way_ranking((ann, ranking) => {
+    expect ann.get("{ranking}/2").json_at("recommended") == "false"
+    expect ann.get("{ranking}/2/outage?carrier=west&start=3&intervals=1").json_at("total")
+      == "120.00"
+    for route in ["outage", "outage/schedule"] {
+      refused = ann.get("{ranking}/2/{route}?carrier=west&start=1&intervals=3")
+      expect refused.status() == 409 and refused.text_at("error") == "no_room"
+    }
+  })
+}
+
+const bad_outages: List<(Text, Text)> = [
+  ("carrier=east&start=0&intervals=1", "carrier"),
+  ("carrier=WEST&start=0&intervals=1", "carrier"),
+  ("carrier=&start=0&intervals=1", "carrier"),
+  ("start=0&intervals=1", "carrier"),
+  ("carrier=west&start=4&intervals=1", "start"),
+  ("carrier=west&start=-1&intervals=1", "start"),
+  ("carrier=west&start=x&intervals=1", "start"),
+  ("carrier=west&intervals=1", "start"),
+  ("carrier=west&start=3&intervals=2", "intervals"),
+  ("carrier=west&start=0&intervals=0", "intervals"),
+  ("carrier=west&start=3&intervals=9223372036854775807", "intervals"),
+  ("carrier=west&start=0&intervals=", "intervals"),
+  ("carrier=west&start=0", "intervals"),
+]
+
+test "an outage's missing or bad parameter is named" with scenarios {
+  with_three_way_ranking((ann, ranking) => {
+    for (query, field) in bad_outages {
+      for route in ["outage", "outage/schedule"] {
+        refused = ann.get("{ranking}/2/{route}?{query}")
+        expect refused.status() == 400 and refused.text_at("field") == field
+      }
+    }
+  })
+}
+
+test "outages are the buyer's alone, once the tender is ranked" with scenarios {
+  with_server(() => {
+    ann = sign_up("ann")
+    (path, west) = open_three_way_tender(ann)
+    route = each("outage", "outage/schedule")
+    asked = "{path}/combinations/1/{route}?carrier=west&start=3&intervals=1"
+    expect ann.get(asked).status() == 409 and ann.get(asked).text_at("error") == "not_ranked"
+    expect west.get(asked).status() == 404
+
+    wait_for_results(ann, path)
+    expect ann.get(asked).status() == 200 and west.get(asked).status() == 404
+    expect west.get(asked.replace("west", "nobody")).status() == 404
+    expect ann.get(asked.replace("/1/", "/6/")).status() == 404
+  })
+}
+
 test "a tender that nobody entered is ranked with no combinations" with scenarios {
   with_server(() => {
     ann = sign_up("ann")
@@ -539,7 +670,13 @@ fn set_up_customer(name: Str) -> Customer {
   ranked = open_tender(buyer, closes_in: 5s)
   expect invite(buyer, ranked, carrier.name).status() == 201
   expect seal(carrier, ranked, flat(1000, 2)).status() == 204
+  _ = enter(buyer, ranked, "{name}-backup", flat(1000, 3))
   wait_for_results(buyer, ranked, 5s)
+  for route in ["outage", "outage/schedule"] {
+    query = "carrier={carrier.name}&start=0&intervals=1"
+    expect buyer.get("{ranked}/combinations/1/{route}?{query}").status() == 200
+  }
+
   Customer {
     people: [buyer, carrier],
     leavers: [(spare, spare.new_request("POST", "/logout", ""))],
@@ -905,7 +1042,9 @@ fn every_reply(carrier: TestClient, path: Str) -> List<Text> {
       else => ""
     }
 
-    reply = carrier.call(method, pattern.replace("/tenders/:id", path).replace(":rank", "1"), body)
+    query = if pattern.contains("/outage") { "?carrier=west&start=0&intervals=1" } else { "" }
+    target = pattern.replace("/tenders/:id", path).replace(":rank", "1")
+    reply = carrier.call(method, target + query, body)
     headers = reply.header_text.lines().filter(line => not line.starts_with("date:"))
     replies.push("{method} {pattern}: {headers} {reply.body}")
   }

@@ -3,6 +3,7 @@
 import format { Flat }
 import json { Json }
 import ./growth { Forecast }
+import ./outage { Outage }
 import ./ranking { Combination, Offer }
 import ./replay
 import ./state { Results }
@@ -106,6 +107,12 @@ pub fn Chosen.schedule(self) -> ScheduleResponse {
 
 pub data InvoiceResponse is Json { carrier: Text, invoice: Flat<Invoice> }
 
+fn Chosen.named(self, invoices: [Invoice]) -> List<InvoiceResponse> {
+  List.filled_by(@carriers.size, i => {
+    InvoiceResponse { carrier: @carriers[i], invoice: Flat(invoices[i]) }
+  })
+}
+
 pub data CombinationResponse is Json {
   rank: Int,
   recommended: Bool,
@@ -137,16 +144,39 @@ pub fn Chosen.page(self, growths: [Growth]) -> CombinationResponse {
   }
 
   replayed = @replay()
-  invoices = List.filled_by(@carriers.size, i => {
-    InvoiceResponse { carrier: @carriers[i], invoice: Flat(replayed.invoices[i]) }
-  })
-
   CombinationResponse {
     rank: @rank,
     recommended: @combination.is_recommended,
     total: replayed.total,
-    invoices,
+    invoices: @named(replayed.invoices),
     forecasts: growths.map(percent => growth.forecast(@tariffs, @traffic, percent)),
+  }
+}
+
+pub data OutageResponse is Json {
+  carrier: Text,
+  start: Int,
+  intervals: Int,
+  failover_order: List<Text>,
+  total: Money,
+  invoices: List<InvoiceResponse>,
+}
+
+// This and `outage_page` return none if the others lack the room.
+pub fn Chosen.outage_schedule(self, asked: Outage) -> ScheduleResponse? {
+  failover = try outage.run(@tariffs, @replay(), asked)
+  ScheduleResponse { carriers: @carriers, loads_mbps: failover.month.loads }
+}
+
+pub fn Chosen.outage_page(self, asked: Outage) -> OutageResponse? {
+  failover = try outage.run(@tariffs, @replay(), asked)
+  OutageResponse {
+    carrier: @carriers[asked.down],
+    start: asked.start,
+    intervals: asked.intervals,
+    failover_order: failover.order.map(i => @carriers[i]),
+    total: failover.month.total,
+    invoices: @named(failover.month.invoices),
   }
 }
 

@@ -4,7 +4,8 @@ import json { Json }
 import server/http { Request, SignedIn }
 import server/verbs { Verbs }
 import ./access { Viewer }
-import ./report { Chosen, CombinationResponse, RankingResponse, ScheduleResponse }
+import ./outage { Outage }
+import ./report { Chosen, CombinationResponse, OutageResponse, RankingResponse, ScheduleResponse }
 import ./state { database, State }
 import ./tariff { Tariff }
 import ./traffic { Growth }
@@ -13,6 +14,8 @@ pub fn add_routes(edit router: http.Router<Text>) {
   router.read("GET /tenders/:id/offers", list_offers)
   router.read("GET /tenders/:id/combinations", list_combinations)
   router.read("GET /tenders/:id/combinations/:rank/schedule", show_schedule)
+  router.read("GET /tenders/:id/combinations/:rank/outage", show_outage)
+  router.read("GET /tenders/:id/combinations/:rank/outage/schedule", show_outage_schedule)
 
   // Each forecast is a search of its own, and twenty hard ones can pass the usual limit.
   router.with(http.Options { slow: :cut }, group => {
@@ -54,7 +57,7 @@ fn choose(caller: SignedIn<Text>, request: Request, id: Str, rank: Size) -> Chos
   database.read(request, state => chosen_at(state, access.viewer_for(caller), id, rank))
 }
 
-// This is all that a combination's page and its schedule read of the stored data.
+// This is all that a combination's page, its schedule and its outages read of the stored data.
 pub fn chosen_at(state: State, viewer: Viewer, id: Str, rank: Size) -> Chosen {
   results = access.own_results(state, viewer, id)
   error.found(report.choose(results, access.own_traffic(state, viewer, id), rank))
@@ -84,4 +87,48 @@ fn show_schedule(
   rank: Size,
 ) -> ScheduleResponse {
   choose(caller, request, id, rank).schedule()
+}
+
+data WantedOutage is http.Query { carrier: Text, start: Int, intervals: Int }
+
+fn in_range(field: Str, value: Int, low: Size, high: Size) -> Size {
+  if low <= value <= high { return value }
+  fail error.with_field(error.bad_request("must be {low} to {high}"), field)
+}
+
+fn WantedOutage.outage_of(self, chosen: Chosen) -> Outage {
+  down = chosen.carriers.find(@carrier)
+    else fail error.with_field(error.bad_request("isn't in this combination"), "carrier")
+  start = in_range("start", @start, 0, chosen.traffic.size - 1)
+  Outage {
+    down,
+    start,
+    intervals: in_range("intervals", @intervals, 1, chosen.traffic.size - start),
+  }
+}
+
+fn no_room() -> error.Error {
+  error.conflict("The other carriers don't have room for the traffic.", code: "no_room")
+}
+
+fn show_outage(
+  caller: SignedIn<Text>,
+  request: Request,
+  id: Str,
+  rank: Size,
+  wanted: WantedOutage,
+) -> OutageResponse {
+  chosen = choose(caller, request, id, rank)
+  request.compute(() => chosen.outage_page(wanted.outage_of(chosen))) else fail no_room()
+}
+
+fn show_outage_schedule(
+  caller: SignedIn<Text>,
+  request: Request,
+  id: Str,
+  rank: Size,
+  wanted: WantedOutage,
+) -> ScheduleResponse {
+  chosen = choose(caller, request, id, rank)
+  request.compute(() => chosen.outage_schedule(wanted.outage_of(chosen))) else fail no_room()
 }

@@ -153,3 +153,20 @@ pub fn fail_over(
 
   tried.sorted_by(it => (it.cents, it.order[..]))[0]
 }
+
+// The down carrier, the start and the cents of the worst outage, from replaying every one.
+pub fn worst_outage(
+  tariffs: [Tariff],
+  schedule: [List<Mbps>],
+  intervals: Size,
+) -> (Size, Size, Int?) {
+  var worst: (Size, Size, Int?) = (0, 0, -1)
+  for start in 0..=schedule.size - intervals {
+    for down in 0..tariffs.size {
+      found = fail_over(tariffs, schedule, down, start, intervals) else return (down, start, none)
+      if worst.2 is some(cents) and found.cents > cents { worst = (down, start, found.cents) }
+    }
+  }
+
+  worst
+}

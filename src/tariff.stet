@@ -103,6 +103,8 @@ fn Tariff.mbps_in_tier(self, i: Size, billed: Mbps) -> Mbps {
   max(min(billed, end) - @tiers[i].from_mbps, 0)
 }
 
+fn line_cents(mbps: Mbps, price_per_mbps: Price) -> Int { (mbps * price_per_mbps.units + 50) / 100 }
+
 fn Tariff.lines(self, billed: Mbps) -> List<Line> {
   claim result.size == @tiers.size
   claim every i in 0..@tiers.size { is_line(result[i], @tiers, i, billed) }
@@ -118,7 +120,7 @@ fn Tariff.lines(self, billed: Mbps) -> List<Line> {
 
     Tier { from_mbps, price_per_mbps } = tier
     mbps = @mbps_in_tier(i, billed)
-    amount = Money.units((mbps * price_per_mbps.units + 50) / 100)
+    amount = Money.units(line_cents(mbps, price_per_mbps))
     lines.push(Line { from_mbps, mbps, price_per_mbps, amount })
   }
 
@@ -138,6 +140,17 @@ pub fn Tariff.invoice(self, loads: [Mbps]) -> Invoice {
   lines = @lines(billed_mbps)
   total = Money.units(lines.sum(line => line.amount.units))
   Invoice { unbilled_intervals, usage_mbps, billed_mbps, lines, total }
+}
+
+// The total of an invoice for this usage, without the work of writing one.
+pub fn Tariff.cents_for(self, usage_mbps: Mbps) -> Int {
+  billed = max(usage_mbps, @commit_mbps)
+  var cents = 0
+  for i, tier in @tiers {
+    cents += line_cents(@mbps_in_tier(i, billed), tier.price_per_mbps)
+  }
+
+  cents
 }
 
 // How many of the `billed` Mbps lie in tier i, times its price.

@@ -564,13 +564,74 @@ test "outages are the buyer's alone, once the tender is ranked" with scenarios {
     (path, west) = open_three_way_tender(ann)
     route = each("outage", "outage/schedule")
     asked = "{path}/combinations/1/{route}?carrier=west&start=3&intervals=1"
+    worst = "{path}/combinations?outage_intervals={each(1, 5)}"
+    expect ann.get(worst).text_at("error") == "not_ranked"
     expect ann.get(asked).status() == 409 and ann.get(asked).text_at("error") == "not_ranked"
     expect west.get(asked).status() == 404
 
     wait_for_results(ann, path)
     expect ann.get(asked).status() == 200 and west.get(asked).status() == 404
     expect west.get(asked.replace("west", "nobody")).status() == 404
+    expect west.get(worst).status() == 404
     expect ann.get(asked.replace("/1/", "/6/")).status() == 404
+  })
+}
+
+test "each row shows its worst outage when it's asked for, and is otherwise the same"
+    with scenarios {
+  with_three_way_ranking((ann, ranking) => {
+    (usual, asked) = (ann.get(ranking), ann.get("{ranking}?outage_intervals=1"))
+    expect not usual.contains("worst_outage")
+
+    var without = asked.body
+    rows = [
+      ("north", 1, "210.00"),
+      ("west", 0, "null"),
+      ("east", 0, "null"),
+      ("west", 0, "null"),
+      ("west", 0, "null"),
+    ]
+    for at, (carrier, first, total) in rows {
+      shown = asked.json_at("combinations.{at}.worst_outage")
+      expect shown == "\{\"carrier\":\"{carrier}\",\"start\":{first},\"total\":{total}}"
+      without = without.replace(",\"worst_outage\":{shown}", "")
+    }
+
+    expect without == usual.body
+    expect ann.get("{ranking}?outage_intervals=1&offset=2&limit=1").json_at("combinations")
+      == "[{asked.json_at("combinations.2")}]"
+    expect ann.get("{ranking}?outage_intervals=2").json_at("combinations.0.worst_outage")
+      == `{"carrier":"north","start":0,"total":210.00}`
+    expect ann.get("{ranking}?outage_intervals=4").json_at("combinations.0.worst_outage")
+      == `{"carrier":"north","start":0,"total":230.00}`
+  })
+}
+
+test "the length of the worst outages has to fit the month, even for an empty page" with scenarios {
+  with_three_way_ranking((ann, ranking) => {
+    for length in ["5", "0", "-1", "1.5", "", "5&offset=99"] {
+      refused = ann.get("{ranking}?outage_intervals={length}")
+      expect refused.status() == 400 and refused.text_at("field") == "outage_intervals"
+    }
+  })
+}
+
+test "README.md's tender replays its worst outage at the total that was shown" with scenarios {
+  with_server(() => {
+    cdn = sign_up("cdn")
+    path = open_tender(cdn, [100, 900, 40, 1000])
+    _ = enter(cdn, path, "north", flat(1000, 2, unbilled: 25, commit: 10))
+    _ = enter(cdn, path, "south", tiered(1000, [(0, 0.5), (45, 0.085)], unbilled: 25))
+    wait_for_results(cdn, path)
+
+    ranking = cdn.get("{path}/combinations?outage_intervals=1")
+    expect ranking.json_at("combinations.0.total") == "46.33"
+    expect ranking.json_at("combinations.0.worst_outage")
+      == `{"carrier":"south","start":3,"total":1646.33}`
+    worst = cdn.get("{path}/combinations/1/outage?carrier=south&start=3&intervals=1")
+    expect worst.json_at("total") == "1646.33" and invoice_totals(worst) == ["1620.00", "26.33"]
+    mild = cdn.get("{path}/combinations/1/outage?carrier=north&start=0&intervals=1")
+    expect mild.json_at("total") == "47.18"
   })
 }
 

@@ -9,6 +9,7 @@ import ./replay
 import ./state { Results }
 import ./tariff { Invoice, Money, Tariff, follows }
 import ./traffic { Growth, Mbps, Month, Samples }
+import ./worst
 
 fn names_of(offers: [Offer], members: [Size]) -> List<Text> {
   require every member in members { member < offers.size }
@@ -18,7 +19,17 @@ fn names_of(offers: [Offer], members: [Size]) -> List<Text> {
   members.map(member => offers[member].carrier)
 }
 
-pub data RankedResponse is Json { rank: Int, carriers: List<Text>, recommended: Bool, total: Money }
+// `total` is none if the others lack the room.
+pub data WorstResponse { carrier: Text, start: Size, total: Money? }
+pub WorstResponse is Json { writes_null = true }
+
+pub data RankedResponse is Json {
+  rank: Int,
+  carriers: List<Text>,
+  recommended: Bool,
+  total: Money,
+  worst_outage: WorstResponse? = none,
+}
 
 pub data RankingResponse is Json {
   count: Int,
@@ -177,6 +188,28 @@ pub fn Chosen.outage_page(self, asked: Outage) -> OutageResponse? {
     failover_order: failover.order.map(i => @carriers[i]),
     total: failover.month.total,
     invoices: @named(failover.month.invoices),
+  }
+}
+
+fn Chosen.worst_outage(self, intervals: Size) -> WorstResponse {
+  found = worst.find(@tariffs, @replay(), intervals)
+  WorstResponse {
+    carrier: @carriers[found.outage.down],
+    start: found.outage.start,
+    total: found.total,
+  }
+}
+
+// Adds each row's worst outage of this length.
+pub fn RankingResponse.add_worst_outages(
+  edit self,
+  results: Results,
+  traffic: Samples,
+  intervals: Size,
+) {
+  for edit row in @combinations {
+    chosen = choose(results, traffic, row.rank) else panic("a page's rows are in the ranking")
+    row.worst_outage = chosen.worst_outage(intervals)
   }
 }
 

@@ -12,13 +12,14 @@ import ./traffic { Growth }
 
 pub fn add_routes(edit router: http.Router<Text>) {
   router.read("GET /tenders/:id/offers", list_offers)
-  router.read("GET /tenders/:id/combinations", list_combinations)
   router.read("GET /tenders/:id/combinations/:rank/schedule", show_schedule)
   router.read("GET /tenders/:id/combinations/:rank/outage", show_outage)
   router.read("GET /tenders/:id/combinations/:rank/outage/schedule", show_outage_schedule)
 
-  // Each forecast is a search of its own, and twenty hard ones can pass the usual limit.
+  // Each forecast is a search of its own, and twenty hard ones can pass the usual limit. So can a
+  // page of worst outages.
   router.with(http.Options { slow: :cut }, group => {
+    group.read("GET /tenders/:id/combinations", list_combinations)
     group.read("GET /tenders/:id/combinations/:rank", show_combination)
   })
 }
@@ -37,8 +38,14 @@ pub fn offers_reply(state: State, viewer: Viewer, id: Str) -> OffersResponse {
   }
 }
 
+fn in_range(field: Str, value: Int, low: Size, high: Size) -> Size {
+  if low <= value <= high { return value }
+  fail error.with_field(error.bad_request("must be {low} to {high}"), field)
+}
+
 type PageSize = Int where 1 <= it <= 200
-pub data Wanted is http.Query { offset: Size = 0, limit: PageSize = 50 }
+pub data Wanted { offset: Size = 0, limit: PageSize = 50, outage_intervals: Int? = none }
+pub Wanted is http.Query { null_is_none = false }
 
 fn list_combinations(
   caller: SignedIn<Text>,
@@ -50,7 +57,14 @@ fn list_combinations(
 }
 
 pub fn ranking_reply(state: State, viewer: Viewer, id: Str, wanted: Wanted) -> RankingResponse {
-  report.ranking_page(access.own_results(state, viewer, id), wanted.offset, wanted.limit)
+  results = access.own_results(state, viewer, id)
+  var page = report.ranking_page(results, wanted.offset, wanted.limit)
+  if wanted.outage_intervals is some(asked) {
+    samples = access.own_traffic(state, viewer, id)
+    page.add_worst_outages(results, samples, in_range("outage_intervals", asked, 1, samples.size))
+  }
+
+  page
 }
 
 fn choose(caller: SignedIn<Text>, request: Request, id: Str, rank: Size) -> Chosen {
@@ -90,11 +104,6 @@ fn show_schedule(
 }
 
 data WantedOutage is http.Query { carrier: Text, start: Int, intervals: Int }
-
-fn in_range(field: Str, value: Int, low: Size, high: Size) -> Size {
-  if low <= value <= high { return value }
-  fail error.with_field(error.bad_request("must be {low} to {high}"), field)
-}
 
 fn WantedOutage.outage_of(self, chosen: Chosen) -> Outage {
   down = chosen.carriers.find(@carrier)

@@ -3,7 +3,7 @@
 An HTTP service that compares carriers' sealed bandwidth tariffs. A buyer opens a tender with a month
 of traffic, and invites carriers, who each seal a tariff. At the deadline the service replays the
 month through every small combination of them, steering bursts into their unbilled intervals. The
-buyer gets a ranking, sample invoices, and the cost if traffic grows or shrinks.
+buyer gets a ranking, sample invoices, and the cost if traffic grows or shrinks, or a carrier goes down.
 
 ## Running it
 
@@ -32,6 +32,10 @@ api $south $tender/tariff -X PUT --json '{"capacity_mbps": 1000, "commit_mbps": 
 sleep 11
 api $buyer $tender/combinations                  # both together cost 46.33, and south alone 95.18
 api $buyer "$tender/combinations/1?growth=50"    # the invoices, and the cost of 50% more traffic
+
+api $buyer "$tender/combinations?outage_intervals=1"  # rank 1's worst is south, start 3, at 1646.33
+api $buyer "$tender/combinations/1/outage?carrier=south&start=3&intervals=1"  # 1620.00 and 26.33
+api $buyer "$tender/combinations/1/outage?carrier=north&start=0&intervals=1"  # only 47.18 in all
 ```
 
 ## Routes
@@ -49,9 +53,11 @@ api $buyer "$tender/combinations/1?growth=50"    # the invoices, and the cost of
 | `POST`, `GET /tenders/:id/carriers` | the buyer | Invite an account by `name`, or see who's invited and who has sealed |
 | `PUT`, `GET`, `DELETE /tenders/:id/tariff` | a carrier | Seal or replace, read, or withdraw their own tariff |
 | `GET /tenders/:id/offers` | the buyer | The tariffs, once the tender is ranked |
-| `GET /tenders/:id/combinations` | the buyer | The ranking. Takes `offset` and `limit` |
+| `GET /tenders/:id/combinations` | the buyer | The ranking. Takes `offset` and `limit`, and `outage_intervals` to add each row's `worst_outage` |
 | `GET /tenders/:id/combinations/:rank` | the buyer | Invoices and forecasts. Takes up to 20 `growth` percentages, from -100 to 1000, or else uses -50, -25, -10, 10, 25, 50 and 100 |
 | `GET /tenders/:id/combinations/:rank/schedule` | the buyer | Each carrier's load in each interval |
+| `GET /tenders/:id/combinations/:rank/outage` | the buyer | The `failover_order`, `total` and `invoices` if `carrier` is down for that many `intervals` from `start`, counting from 0 |
+| `GET /tenders/:id/combinations/:rank/outage/schedule` | the buyer | The whole month's loads with that outage |
 
 A refusal has an `error` code and a `message`. What isn't yours gets 404, and a change after the
 deadline or a read of results before the ranking gets 409. `GET /healthz` is for a readiness check.
@@ -90,6 +96,30 @@ a carrier should confirm each other's names by other means.
   that's rarely by more than 1%, but the reply doesn't say when it is.
 - **A forecast** scales each sample, rounds it up to a whole Mbps, and steers again under the same
   tariffs. It says whether an outage can still be survived. Its `total` is null if the traffic doesn't fit.
+
+## Outages
+
+Steering spends the unbilled intervals, so traffic that fails over is often billed. Any ranked
+combination can be replayed with one carrier down, and asking stores nothing.
+
+Nobody sees the outage coming, so every other interval keeps its schedule. **The month isn't steered
+afresh after the outage, so a buyer who does that may pay less.**
+
+- **Failing over.** The down carrier carries nothing. The others keep their scheduled loads, and take
+  over its load in three rounds. First each fills up to the `billed_mbps` of its ordinary invoice, then
+  those whose scheduled load is above that fill up to their capacity, and then all of them do.
+- **The failover order** is the order that they go in, in every round and interval. It's the one that
+  makes the month's total lowest, and in a tie the first, by the order that the carriers are listed in.
+- **Invoices** are for the whole month. The down carrier still gets its commitment, and gives no credit.
+- **Traffic is never dropped.** If the others lack the room in any interval of the outage, both routes
+  give 409 `no_room`.
+- **`worst_outage`** has the `carrier`, `start` and `total` of the dearest outage of `outage_intervals`,
+  over each of the row's carriers and every start that fits in the month. One with no room is worse than
+  any price, and its `total` is null. A tie goes to the earliest start, and then to the carrier listed
+  first. At the largest limits, a page of 50 took 2 to 4 seconds. A busy server may refuse such a long
+  read with 429 or 503.
+
+A missing or bad parameter gets 400 with its `field`. `carrier` has to be spelled as it's listed.
 
 ## What's proved
 
@@ -140,6 +170,7 @@ The quotas of 100 tenders for a buyer and 16 carriers for a tender.
   saved under 0.2% where prices were close, and under 1% where they were very unequal. That's no
   guarantee: in runs by hand of 300,000 hard months with a known routing, 31 cost over 1% more than it,
   and the worst 5.6% more.
+- That outages and the worst of them match a plain replay that shares none of their code.
 - That the search doesn't panic on any tariffs that can be sealed, and that its plans are billed no
   more than it expected.
 - That the routes store what was sent, pass the right caller, tender and inputs to the proved code, and

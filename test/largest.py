@@ -1,6 +1,6 @@
 #!/usr/bin/env python3
 """Runs the largest tender through the built server, kills the server during the replay, and checks
-the results against the tariffs with Python's own arithmetic.
+the results and their outages against the tariffs with Python's own arithmetic.
 
 It needs the program's path in PROGRAM, a free port in PORT and that port's address in URL.
 """
@@ -74,18 +74,44 @@ def bill(tariff, loads):
     return total
 
 
-def check_combination(buyer, path, ranked, traffic, tariffs):
-    path = f"{path}/combinations/{ranked['rank']}"
-    growths = "&".join(f"growth={percent}" for percent in range(0, -40, -2))
-    shown, schedule = call(buyer, "GET", f"{path}?{growths}"), call(buyer, "GET", f"{path}/schedule")
+def check_month(shown, schedule, ranked, traffic, tariffs):
     assert schedule["carriers"] == ranked["carriers"] == [it["carrier"] for it in shown["invoices"]]
     assert [sum(row) for row in schedule["loads_mbps"]] == traffic
     for invoice, loads in zip(shown["invoices"], zip(*schedule["loads_mbps"])):
         tariff = tariffs[invoice["carrier"]]
         assert 0 <= min(loads) and max(loads) <= tariff["capacity_mbps"]
         assert invoice["total"] == bill(tariff, loads)
-    total = sum(invoice["total"] for invoice in shown["invoices"])
-    assert total == shown["total"] == ranked["total"] == shown["forecasts"][0]["total"]
+    assert shown["total"] == sum(invoice["total"] for invoice in shown["invoices"])
+
+
+def check_combination(buyer, path, ranked, traffic, tariffs):
+    path = f"{path}/combinations/{ranked['rank']}"
+    growths = "&".join(f"growth={percent}" for percent in range(0, -40, -2))
+    shown, schedule = call(buyer, "GET", f"{path}?{growths}"), call(buyer, "GET", f"{path}/schedule")
+    check_month(shown, schedule, ranked, traffic, tariffs)
+    assert shown["total"] == ranked["total"] == shown["forecasts"][0]["total"]
+
+
+def check_worst_outages(buyer, path, intervals, traffic, tariffs):
+    began = time.monotonic()
+    page = call(buyer, "GET", f"{path}/combinations?outage_intervals={intervals}")["combinations"]
+    seconds = time.monotonic() - began
+    print(f"the worst outages of {intervals} intervals took {seconds:.1f} s")
+    assert seconds < 10
+
+    # These are the slowest rows, since every outage has to be priced.
+    assert len(page) == 50 and all(it["recommended"] and len(it["carriers"]) == 4 for it in page)
+    assert all(it["worst_outage"]["total"] is not None for it in page)
+
+    for ranked in page[::24]:
+        worst, outage = ranked["worst_outage"], f"{path}/combinations/{ranked['rank']}/outage"
+        query = f"carrier={worst['carrier']}&start={worst['start']}&intervals={intervals}"
+        shown = call(buyer, "GET", f"{outage}?{query}")
+        schedule = call(buyer, "GET", f"{outage}/schedule?{query}")
+        check_month(shown, schedule, ranked, traffic, tariffs)
+        assert shown["total"] == worst["total"]
+        down = ranked["carriers"].index(worst["carrier"])
+        assert not any(row[down] for row in schedule["loads_mbps"][worst["start"]:][:intervals])
 
 
 def main():
@@ -130,6 +156,8 @@ def main():
             assert ranked["recommended"] == (sum(capacities) - max(capacities) >= max(traffic))
         for ranked in ranking[::200] + ranking[-1:]:
             check_combination(buyer, path, ranked, traffic, tariffs)
+        for intervals in [1, 48, INTERVALS // 2, INTERVALS]:
+            check_worst_outages(buyer, path, intervals, traffic, tariffs)
 
         server.terminate()
         assert server.wait(20) == 0, "the server didn't stop cleanly"

@@ -138,6 +138,16 @@ These hold for every input, for calls that return. They trust sign-in, the store
 - **A forecast** has the grown traffic's peak. It says `survives_outage` exactly when that traffic fits
   with any one carrier down, and has a `total` exactly when it fits with all of them up. The total is
   what a replay of it bills.
+- **An outage's replay.** Through the outage, the down carrier carries nothing and the others carry at
+  least their scheduled loads. Every other interval keeps its schedule. The loads add up exactly to the
+  demand within each capacity, each invoice follows its tariff to the cent for those loads, and the total
+  is their sum. No failover order that's tried is cheaper.
+- **`no_room`.** An outage has no replay exactly when one of its intervals has more demand than the
+  others have capacity. That never happens to a recommended combination.
+- **The worst outage.** No outage of that length costs more than the one that's shown, or lacks room
+  unless that one does. It fits in the month, and replaying it gives the same total, or no room if its
+  total is null. A tie goes to the earliest start, and then to the carrier listed first. Adding it to a
+  page changes nothing else there.
 - **The cost that the search compares** for a carrier's usage is within half a cent per tier of the
   invoice for that usage, and never falls as usage rises.
 - **Secrets.** A stored tariff is only read for its own carrier, or by the job that ranks a tender that
@@ -170,7 +180,11 @@ The quotas of 100 tenders for a buyer and 16 carriers for a tender.
   saved under 0.2% where prices were close, and under 1% where they were very unequal. That's no
   guarantee: in runs by hand of 300,000 hard months with a known routing, 31 cost over 1% more than it,
   and the worst 5.6% more.
-- That outages and the worst of them match a plain replay that shares none of their code.
+- That an outage's load is shared out by the three rounds, that every failover order is tried, and that
+  the one that's named is the first of the cheapest. Outages are compared with a plain replay that shares
+  none of their code.
+- The refusals of an outage's parameters, that asking stores nothing, and that a page of 50 worst
+  outages takes under ten seconds.
 - That the search doesn't panic on any tariffs that can be sealed, and that its plans are billed no
   more than it expected.
 - That the routes store what was sent, pass the right caller, tender and inputs to the proved code, and

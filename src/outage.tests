@@ -1,10 +1,18 @@
 import random
+import ./bursts
 import ./plain
 import ./samples { flat, small_combination }
 
 test "the orders are every order of the others, sorted position by position" {
   expect failover_orders(1, 0) == [[]] and failover_orders(2, 0) == [[1]]
   expect failover_orders(4, 1) == [[0, 2, 3], [0, 3, 2], [2, 0, 3], [2, 3, 0], [3, 0, 2], [3, 2, 0]]
+}
+
+test "no combination is missing an order" {
+  carriers = each(1..bursts.largest_combination + 1)
+  down = each(0..carriers)
+  others = List<Size>.filled_by(carriers, i => i).filter(i => i != down)
+  expect failover_orders(carriers, down) == plain.every_order(others).sorted()
 }
 
 test "load goes to what's paid for, then to a carrier that's bursting, and then to any" {

@@ -111,7 +111,7 @@ fn cents_for(tariffs: [Tariff], loads: [List<Mbps>]) -> Int {
   cents
 }
 
-fn every_order(carriers: [Size]) -> List<List<Size>> {
+pub fn every_order(carriers: [Size]) -> List<List<Size>> {
   if carriers.is_empty() { return [[]] }
   var orders = List<List<Size>>()
   for first in carriers {

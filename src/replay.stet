@@ -2,7 +2,7 @@
 //
 // A plan only says where traffic should go first. So a poor plan makes for a dearer month, but it
 // can't lose traffic, overload a carrier or cause a wrong invoice.
-import ./tariff { Invoice, Money, Tariff, follows }
+import ./tariff { Invoice, Money, Tariff, amount_due, follows, invoice_is_amount_due }
 import ./traffic { Mbps, Month }
 
 // Some of a combination's carriers. Bit i stands for carrier i.
@@ -92,14 +92,28 @@ fn Plan.groups(self, month: Month) -> List<Group> {
   groups
 }
 
+pub spec fn loads_of(loads: [List<Mbps>], carrier: Int) -> [Mbps] {
+  loads.map(row => row.get(carrier) else 0)
+}
+
+// What all of the carriers are owed for a month of loads, in cents.
+pub spec fn total_due(tariffs: [Tariff], loads: [List<Mbps>]) -> Int {
+  range_list(0, tariffs.size).sum(i => amount_due(tariffs[i], loads_of(loads, i)))
+}
+
+// Each invoice follows its carrier's tariff for its loads, and the total is their sum.
+pub spec fn is_billed(replay: Replay, tariffs: [Tariff]) -> Bool {
+  replay.invoices.size == tariffs.size
+    and every i in 0..tariffs.size {
+      follows(replay.invoices[i], tariffs[i], loads_of(replay.loads, i))
+    }
+    and replay.total.units == replay.invoices.sum(invoice => invoice.total.units)
+}
+
 pub spec fn is_replay_of(replay: Replay, tariffs: [Tariff], demand: [Size]) -> Bool {
   replay.loads.size == demand.size
     and every at in 0..demand.size { serves(replay.loads[at], demand[at], tariffs) }
-    and replay.invoices.size == tariffs.size
-    and every i in 0..tariffs.size {
-      follows(replay.invoices[i], tariffs[i], replay.loads.map(loads => loads.get(i) else 0))
-    }
-    and replay.total.units == replay.invoices.sum(invoice => invoice.total.units)
+    and is_billed(replay, tariffs)
 }
 
 pub fn run(tariffs: [Tariff], month: Month, plan: Plan) -> Replay {
@@ -115,8 +129,19 @@ pub fn run(tariffs: [Tariff], month: Month, plan: Plan) -> Replay {
 
 // Invoices each carrier for a month of loads.
 pub fn bill(tariffs: [Tariff], take loads: List<List<Mbps>>) -> Replay {
+  claim result.loads == loads and is_billed(result, tariffs)
+  claim result.total.units == total_due(tariffs, loads)
+
   var invoices = List<Invoice>()
-  for i, tariff in tariffs { invoices.push(tariff.invoice(loads.map(row => row[i]))) }
+  for i, tariff in tariffs {
+    invariant invoices.size == i
+    invariant every j in 0..i { follows(invoices[j], tariffs[j], loads_of(loads, j)) }
+    invariant invoices.sum(invoice => invoice.total.units)
+      == range_list(0, i).sum(j => amount_due(tariffs[j], loads_of(loads, j)))
+
+    invoices.push(tariff.invoice(loads.map(row => row[i])))
+    proof invoice_is_amount_due(invoices[i], tariff, loads_of(loads, i))
+  }
 
   Replay { loads, invoices, total: Money.units(invoices.sum(invoice => invoice.total.units)) }
 }

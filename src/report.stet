@@ -24,7 +24,7 @@ pub data WorstResponse { carrier: Text, start: Size, total: Money? }
 pub WorstResponse is Json { writes_null = true }
 
 pub data RankedResponse is Json {
-  rank: Int,
+  rank: Size,
   carriers: List<Text>,
   recommended: Bool,
   total: Money,
@@ -173,13 +173,53 @@ pub data OutageResponse is Json {
   invoices: List<InvoiceResponse>,
 }
 
+pub fn Chosen.has_outage(self, asked: Outage) -> Bool {
+  asked.down < @carriers.size and asked.start + asked.intervals <= @traffic.size
+}
+
 // This and `outage_page` return none if the others lack the room.
 pub fn Chosen.outage_schedule(self, asked: Outage) -> ScheduleResponse? {
+  require @has_outage(asked)
+  claim (result is not none) == every at, mbps in @traffic {
+    if asked.covers(at) {
+      mbps <= @tariffs.without(asked.down).sum(it => it.capacity_mbps)
+    }
+  }
+
+  claim if result is some(shown) {
+    shown.carriers == @carriers
+      and shown.loads_mbps.size == @traffic.size
+      and every at, loads in shown.loads_mbps {
+        replay.serves(loads, @traffic[at], @tariffs)
+          and if asked.covers(at) {
+            every i, load in loads {
+              if i == asked.down { load == 0 } else { load >= @schedule().loads_mbps[at][i] }
+            }
+          } else {
+            loads == @schedule().loads_mbps[at]
+          }
+      }
+  }
+
   failover = try outage.run(@tariffs, @replay(), asked)
   ScheduleResponse { carriers: @carriers, loads_mbps: failover.month.loads }
 }
 
 pub fn Chosen.outage_page(self, asked: Outage) -> OutageResponse? {
+  require @has_outage(asked)
+  claim (result is none) == (@outage_schedule(asked) is none)
+  claim outage.is_total_of(result?.total, asked, @tariffs, @replay())
+
+  // Each invoice is its own carrier's, for the loads that the outage's schedule shows.
+  claim if result is some(page) and @outage_schedule(asked) is some(shown) {
+    page.invoices.size == @carriers.size
+      and every i, it in page.invoices {
+        it.carrier == @carriers[i]
+          and follows(it.invoice.value, @tariffs[i], replay.loads_of(shown.loads_mbps, i))
+      }
+      and page.total.units == page.invoices.sum(it => it.invoice.value.total.units)
+  }
+
   failover = try outage.run(@tariffs, @replay(), asked)
   OutageResponse {
     carrier: @carriers[asked.down],
@@ -207,6 +247,14 @@ pub fn RankingResponse.add_worst_outages(
   traffic: Samples,
   intervals: Size,
 ) {
+  claim @count == old @count and @recommended_count == old @recommended_count
+  claim @combinations.size == (old @combinations).size
+  claim every i, row in @combinations {
+    row == RankedResponse { ..(old @combinations)[i], worst_outage: row.worst_outage }
+      and choose(results, traffic, row.rank) is some(chosen)
+      and row.worst_outage == some(chosen.worst_outage(intervals))
+  }
+
   for edit row in @combinations {
     chosen = choose(results, traffic, row.rank) else panic("a page's rows are in the ranking")
     row.worst_outage = chosen.worst_outage(intervals)
@@ -237,4 +285,72 @@ pub proof fn page_agrees_with_ranking(
     prove chosen.combination.is_recommended
       == ranking.has_room_without_any(chosen.tariffs, month.demand)
   }
+}
+
+// No outage of that length costs more than the worst that's shown, or lacks room if that one has
+// it.
+pub proof fn no_outage_is_worse_than_shown(chosen: Chosen, asked: Outage) {
+  require chosen.has_outage(asked)
+  claim if chosen.worst_outage(asked.intervals) returns shown
+      and chosen.outage_page(asked) returns replayed
+      and shown.total is some(most) {
+    replayed is some(page) and page.total <= most
+  }
+
+  if chosen.worst_outage(asked.intervals) returns shown
+      and chosen.outage_page(asked) returns replayed {
+    found = worst.find(chosen.tariffs, chosen.replay(), asked.intervals)
+    prove shown.total == found.total
+    prove outage.is_total_of(replayed?.total, asked, chosen.tariffs, chosen.replay())
+    prove worst.is_as_bad(found, asked, replayed?.total)
+  }
+}
+
+// The worst outage is one that can be asked for, and replaying it gives the same total, or no room.
+pub proof fn worst_outage_replays_as_shown(chosen: Chosen, intervals: Size) {
+  claim if chosen.worst_outage(intervals) returns shown {
+    shown.start + intervals <= chosen.traffic.size and any down in 0..chosen.carriers.size {
+      chosen.carriers[down] == shown.carrier
+        and if chosen.outage_page(Outage { down, start: shown.start, intervals }) returns page {
+          page?.total == shown.total
+        }
+    }
+  }
+}
+
+// A recommended combination never gets `no_room`, and its worst outage always has a price.
+pub proof fn recommended_combination_has_room(
+  results: Results,
+  traffic: Samples,
+  max_carriers: Size,
+  chosen: Chosen,
+  asked: Outage,
+) {
+  require ranking.is_ranking(results.combinations, results.offers, Month.new(traffic), max_carriers)
+  require choose(results, traffic, chosen.rank) == some(chosen), chosen.has_outage(asked)
+  require chosen.combination.is_recommended
+  claim if chosen.outage_schedule(asked) returns schedule { schedule is not none }
+  claim if chosen.outage_page(asked) returns page { page is not none }
+  claim if chosen.worst_outage(asked.intervals) returns shown { shown.total is not none }
+
+  prove ranking.has_room_without_any(chosen.tariffs, Month.new(traffic).demand)
+
+  if chosen.replay() returns ordinary {
+    every_outage_fits(asked, chosen.tariffs, ordinary, Month.new(traffic).demand)
+    if chosen.worst_outage(asked.intervals) returns _ {
+      found = worst.find(chosen.tariffs, ordinary, asked.intervals)
+      every_outage_fits(found.outage, chosen.tariffs, ordinary, Month.new(traffic).demand)
+    }
+  }
+}
+
+proof fn every_outage_fits(
+  asked: Outage,
+  tariffs: [Tariff],
+  ordinary: replay.Replay,
+  demand: [Size],
+) {
+  require ranking.has_room_without_any(tariffs, demand), asked.down < tariffs.size
+  require replay.is_replay_of(ordinary, tariffs, demand)
+  claim outage.fits_throughout(asked, tariffs, ordinary)
 }

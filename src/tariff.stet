@@ -56,7 +56,7 @@ pub spec fn follows(invoice: Invoice, tariff: Tariff, loads: [Mbps]) -> Bool {
 }
 
 // No more than `free` intervals are above the usage, and at any lower figure more would be.
-spec fn is_usage(usage: Int, loads: [Mbps], free: Int) -> Bool {
+pub spec fn is_usage(usage: Int, loads: [Mbps], free: Int) -> Bool {
   loads.count(load => load > usage) <= free
     and (usage == 0 or loads.count(load => load > usage - 1) > free)
 }
@@ -144,9 +144,13 @@ pub fn Tariff.invoice(self, loads: [Mbps]) -> Invoice {
 
 // The total of an invoice for this usage, without the work of writing one.
 pub fn Tariff.cents_for(self, usage_mbps: Mbps) -> Int {
+  claim result == rounded_cost(self, usage_mbps)
+
   billed = max(usage_mbps, @commit_mbps)
   var cents = 0
   for i, tier in @tiers {
+    invariant cents == range_list(0, i).sum(j => (tier_cost(@tiers, j, billed) + 50) / 100)
+
     cents += line_cents(@mbps_in_tier(i, billed), tier.price_per_mbps)
   }
 
@@ -206,4 +210,62 @@ proof fn lines_are_cost_rounded(lines: [Line], tiers: [Tier], billed: Int, count
 pub proof fn more_usage_never_costs_less(tariff: Tariff, less: Mbps, more: Mbps) {
   require less <= more
   claim exact_cost(tariff, less) <= exact_cost(tariff, more)
+}
+
+// The same price as `exact_cost`, in cents, with each tier's line rounded.
+pub spec fn rounded_cost(tariff: Tariff, usage_mbps: Int) -> Int {
+  billed = max(usage_mbps, tariff.commit_mbps)
+  range_list(0, tariff.tiers.size).sum(i => (tier_cost(tariff.tiers, i, billed) + 50) / 100)
+}
+
+// The least figure up to `high` that leaves no more than `free` intervals above it.
+spec fn least_usage(loads: [Mbps], free: Int, high: Int) -> Int {
+  if high <= 0 or loads.count(load => load > high - 1) > free { return high }
+  least_usage(loads, free, high - 1)
+}
+
+pub spec fn usage_of(loads: [Mbps], free: Int) -> Int {
+  opaque
+  least_usage(loads, free, max_mbps)
+}
+
+// What a month of these loads costs, in cents.
+pub spec fn amount_due(tariff: Tariff, loads: [Mbps]) -> Int {
+  rounded_cost(tariff, usage_of(loads, loads.size * tariff.unbilled_percent.units / 10_000))
+}
+
+pub proof fn usage_is_unique(usage: Mbps, loads: [Mbps], free: Int) {
+  require is_usage(usage, loads, free)
+  claim usage == usage_of(loads, free)
+
+  least_usage_is_usage(usage, loads, free, max_mbps)
+}
+
+proof fn least_usage_is_usage(usage: Mbps, loads: [Mbps], free: Int, high: Int) {
+  require is_usage(usage, loads, free), usage <= high
+  claim usage == least_usage(loads, free, high)
+  decreases high
+
+  if usage < high {
+    prove loads.count(load => load > high - 1) <= loads.count(load => load > usage)
+    least_usage_is_usage(usage, loads, free, high - 1)
+  }
+}
+
+// So any two ways of billing the same loads agree to the cent.
+pub proof fn invoice_is_amount_due(invoice: Invoice, tariff: Tariff, loads: [Mbps]) {
+  require follows(invoice, tariff, loads)
+  claim invoice.total.units == amount_due(tariff, loads)
+
+  usage_is_unique(invoice.usage_mbps, loads, invoice.unbilled_intervals)
+  prove invoice.unbilled_intervals == loads.size * tariff.unbilled_percent.units / 10_000
+  lines_are_rounded_cost(invoice.lines, tariff.tiers, invoice.billed_mbps, tariff.tiers.size)
+}
+
+proof fn lines_are_rounded_cost(lines: [Line], tiers: [Tier], billed: Int, count: Int) {
+  require 0 <= count <= lines.size, every i in 0..lines.size { is_line(lines[i], tiers, i, billed) }
+  claim lines[..count].sum(line => line.amount.units)
+    == range_list(0, count).sum(i => (tier_cost(tiers, i, billed) + 50) / 100)
+
+  if count > 0 { lines_are_rounded_cost(lines, tiers, billed, count - 1) }
 }

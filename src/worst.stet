@@ -1,8 +1,8 @@
 // Finds a combination's dearest outage of some length, without replaying each one.
-import ./outage { Outage }
-import ./replay { Replay }
-import ./sliding
-import ./tariff { Money, Tariff }
+import ./outage { Outage, is_in_month, is_least, is_total_of, is_within_capacity, total_in_order }
+import ./replay { Replay, loads_of, total_due }
+import ./sliding { spliced }
+import ./tariff { Money, Tariff, amount_due, rounded_cost, usage_is_unique }
 import ./traffic { Mbps }
 
 pub data Worst {
@@ -17,13 +17,37 @@ fn Worst.is_worse_than(self, other: Worst) -> Bool {
   other.total is some(others) and total > others
 }
 
+spec fn are_bills(
+  bills: [Int],
+  tariff: Tariff,
+  scheduled: [Mbps],
+  during: [Mbps],
+  intervals: Int,
+) -> Bool {
+  bills.size == scheduled.size - intervals + 1 and every start, bill in bills {
+    bill == amount_due(tariff, spliced(scheduled, during, start, intervals))
+  }
+}
+
 // One carrier's invoice in cents for each start, if its loads in the outage are those in `during`.
 fn bills_by_start(tariff: Tariff, scheduled: [Mbps], during: [Mbps], intervals: Size) -> List<Int> {
-  usages = sliding.usages(scheduled, during, intervals, tariff.unbilled_intervals(scheduled.size))
+  claim are_bills(result, tariff, scheduled, during, intervals)
+
+  free = tariff.unbilled_intervals(scheduled.size)
+  usages = sliding.usages(scheduled, during, intervals, free)
   var bills = List<Int>()
   for start, usage in usages {
+    invariant bills.size == start
+      and every done, bill in bills { bill == rounded_cost(tariff, usages[done]) }
+
     is_same = start > 0 and usage == usages[start - 1]
     bills.push(if is_same { bills[start - 1] } else { tariff.cents_for(usage) })
+  }
+
+  prove every start, bill in bills {
+    bill == amount_due(tariff, spliced(scheduled, during, start, intervals))
+  } by {
+    usage_is_unique(usages[start], spliced(scheduled, during, start, intervals), free)
   }
 
   bills
@@ -31,6 +55,24 @@ fn bills_by_start(tariff: Tariff, scheduled: [Mbps], during: [Mbps], intervals: 
 
 // Different orders often give a carrier the same loads, and remembering those halves the work.
 data Priced { carrier: Size, during: List<Mbps>, bills: List<Int> }
+
+spec fn are_priced(
+  known: [Priced],
+  tariffs: [Tariff],
+  scheduled: [List<Mbps>],
+  intervals: Int,
+) -> Bool {
+  every it in known {
+    it.carrier < tariffs.size
+      and are_bills(
+        it.bills,
+        tariffs[it.carrier],
+        loads_of(scheduled, it.carrier),
+        it.during,
+        intervals,
+      )
+  }
+}
 
 // The month's total in cents for each start.
 fn totals(
@@ -40,22 +82,130 @@ fn totals(
   intervals: Size,
   edit known: List<Priced>,
 ) -> List<Int> {
+  require during.size == scheduled.size, intervals <= scheduled.size
+  proved require are_priced(known, tariffs, scheduled, intervals)
+  claim are_priced(known, tariffs, scheduled, intervals)
+  claim result.size == scheduled.size - intervals + 1
+  claim every start, cents in result {
+    cents == total_due(tariffs, spliced(scheduled, during, start, intervals))
+  }
+
   var cents = List.filled(scheduled.size - intervals + 1, 0)
   for i, tariff in tariffs {
-    loads = during.map(row => row[i])
-    at = known.find_where(it => it.carrier == i and it.during == loads) else known.size
-    if at == known.size {
-      bills = bills_by_start(tariff, scheduled.map(row => row[i]), loads, intervals)
-      known.push(Priced { carrier: i, during: loads, bills })
+    invariant are_priced(known, tariffs, scheduled, intervals)
+      and cents.size == scheduled.size - intervals + 1
+    invariant every start, so_far in cents {
+      so_far == range_list(0, i)
+        .sum(j => amount_due(tariffs[j], loads_of(spliced(scheduled, during, start, intervals), j)))
     }
 
-    for start, bill in known[at].bills { cents[start] += bill }
+    loads = during.map(row => row[i])
+    prove loads == loads_of(during, i)
+    at = known.find_where(it => it.carrier == i and it.during == loads) else known.size
+    if at == known.size {
+      ordinary = scheduled.map(row => row[i])
+      prove ordinary == loads_of(scheduled, i)
+      known.push(Priced {
+        carrier: i,
+        during: loads,
+        bills: bills_by_start(tariff, ordinary, loads, intervals),
+      })
+    }
+
+    bills = known[at].bills
+    prove are_bills(bills, tariff, loads_of(scheduled, i), loads_of(during, i), intervals)
+    prove every start, bill in bills {
+      bill == amount_due(tariff, loads_of(spliced(scheduled, during, start, intervals), i))
+    } by {
+      prove loads_of(spliced(scheduled, during, start, intervals), i)
+        == spliced(loads_of(scheduled, i), loads_of(during, i), start, intervals)
+    }
+
+    cents = List.filled_by(cents.size, start => cents[start] + bills[start])
   }
 
   cents
 }
 
+// The month's total in cents for each start, each in its own cheapest order.
+fn least_totals(tariffs: [Tariff], ordinary: Replay, down: Size, intervals: Size) -> List<Int> {
+  proved require is_within_capacity(ordinary, tariffs) and down < tariffs.size
+  require intervals <= ordinary.loads.size
+  claim result.size == ordinary.loads.size - intervals + 1
+  claim every start, cents in result {
+    is_least(
+      cents,
+      Outage { down, start, intervals },
+      tariffs,
+      ordinary,
+      outage.failover_orders(tariffs.size, down),
+    )
+  }
+
+  var least = List<Int>(), known = List<Priced>()
+  orders = outage.failover_orders(tariffs.size, down)
+  for done, order in orders {
+    invariant are_priced(known, tariffs, ordinary.loads, intervals)
+    invariant least.size == if done == 0 { 0 } else { ordinary.loads.size - intervals + 1 }
+    invariant every start, cents in least {
+      is_least(cents, Outage { down, start, intervals }, tariffs, ordinary, orders[..done])
+    }
+
+    during = outage.failed_over(tariffs, ordinary, down, order)
+    found = totals(tariffs, ordinary.loads, during, intervals, edit known)
+    prove every start, cents in found {
+      cents == total_in_order(Outage { down, start, intervals }, tariffs, ordinary, order)
+    }
+
+    least = if done == 0 {
+      found
+    } else {
+      List.filled_by(found.size, start => min(least[start], found[start]))
+    }
+  }
+
+  least
+}
+
+// It's no better for the buyer than the other outage. If they're as bad, it starts no later, and if
+// they also start together, its carrier is listed no later.
+pub spec fn is_as_bad(worst: Worst, other: Outage, total: Money?) -> Bool {
+  if worst.total == total {
+    (worst.outage.start, worst.outage.down) <= (other.start, other.down)
+  } else {
+    worst.total is none or (worst.total is some(most) and total is some(less) and most > less)
+  }
+}
+
+// The total is its outage's own, and no outage of that length, of the carriers from `first` up to
+// `end`, is worse.
+pub spec fn is_worst(
+  worst: Worst,
+  tariffs: [Tariff],
+  ordinary: Replay,
+  intervals: Int,
+  first: Int,
+  end: Int,
+) -> Bool {
+  first <= worst.outage.down < end
+    and worst.outage.intervals == intervals
+    and is_in_month(worst.outage, tariffs, ordinary)
+    and is_total_of(worst.total, worst.outage, tariffs, ordinary)
+    and every other: Outage, total: Money? {
+      if first <= other.down < end
+          and other.intervals == intervals
+          and is_in_month(other, tariffs, ordinary)
+          and is_total_of(total, other, tariffs, ordinary) {
+        is_as_bad(worst, other, total)
+      }
+    }
+}
+
 fn worst_of_carrier(tariffs: [Tariff], ordinary: Replay, down: Size, intervals: Size) -> Worst {
+  proved require is_within_capacity(ordinary, tariffs) and down < tariffs.size
+  require 1 <= intervals <= ordinary.loads.size
+  claim is_worst(result, tariffs, ordinary, intervals, down, down + 1)
+
   if ordinary.loads.find_where(loads => not outage.has_room(loads, tariffs, down)) is some(at) {
     return Worst {
       outage: Outage { down, start: max(at + 1 - intervals, 0), intervals },
@@ -63,26 +213,21 @@ fn worst_of_carrier(tariffs: [Tariff], ordinary: Replay, down: Size, intervals: 
     }
   }
 
-  // Each start has its own cheapest order.
-  var cheapest = List.filled(ordinary.loads.size - intervals + 1, Int.max_value())
-  var known = List<Priced>()
-  for order in outage.failover_orders(tariffs.size, down) {
-    during = outage.failed_over(tariffs, ordinary, down, order)
-    for start, cents in totals(tariffs, ordinary.loads, during, intervals, edit known) {
-      cheapest[start] = min(cheapest[start], cents)
-    }
-  }
-
-  start = cheapest.find_max_by(cents => cents) else panic("an outage fits in the month")
-  Worst { outage: Outage { down, start, intervals }, total: Money.units(cheapest[start]) }
+  least = least_totals(tariffs, ordinary, down, intervals)
+  start = least.find_max_by(cents => cents) else panic("an outage fits in the month")
+  Worst { outage: Outage { down, start, intervals }, total: Money.units(least[start]) }
 }
 
 // If two carriers' outages are as bad and start together, this takes the one that's listed first.
 pub fn find(tariffs: [Tariff], ordinary: Replay, intervals: Size) -> Worst {
   require tariffs.size >= 1, 1 <= intervals <= ordinary.loads.size
+  proved require is_within_capacity(ordinary, tariffs)
+  claim is_worst(result, tariffs, ordinary, intervals, 0, tariffs.size)
 
   var worst = worst_of_carrier(tariffs, ordinary, 0, intervals)
   for down in 1..tariffs.size {
+    invariant is_worst(worst, tariffs, ordinary, intervals, 0, down)
+
     found = worst_of_carrier(tariffs, ordinary, down, intervals)
     if found.is_worse_than(worst) { worst = found }
   }

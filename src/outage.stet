@@ -30,15 +30,8 @@ pub fn failover_orders(carriers: Size, down: Size) -> List<List<Size>> {
 
     if carrier == down { continue }
     var longer = List<List<Size>>()
-    for done, order in orders {
-      invariant longer.size >= done and every it in longer { is_order(it, carrier + 1, down) }
-
-      for at in 0..order.size + 1 {
-        invariant longer.size >= done + at
-          and every it in longer { is_order(it, carrier + 1, down) }
-
-        longer.push(copy order[..at] + [carrier] + order[at..])
-      }
+    for order in orders {
+      for at in 0..order.size + 1 { longer.push(copy order[..at] + [carrier] + order[at..]) }
     }
 
     orders = longer
@@ -91,16 +84,10 @@ fn take_over(
   claim if fits_without(scheduled, tariffs, down) { result[down] == 0 }
 
   var loads = copy scheduled
-  for i in order {
-    invariant is_handed_over(loads, scheduled, tariffs, down)
-
-    hand_over(edit loads, down, i, billed[i])
-  }
+  for i in order { hand_over(edit loads, down, i, billed[i]) }
 
   // These have already spent an unbilled interval here, so more load costs them nothing.
   for i in order {
-    invariant is_handed_over(loads, scheduled, tariffs, down)
-
     if scheduled[i] > billed[i] { hand_over(edit loads, down, i, tariffs[i].capacity_mbps) }
   }
 
@@ -237,7 +224,6 @@ fn replay_in_order(tariffs: [Tariff], ordinary: Replay, outage: Outage, order: [
     ordinary.loads[at]
   })
 
-  prove loads == spliced(ordinary.loads, during, outage.start, outage.intervals)
   replay.bill(tariffs, loads)
 }
 

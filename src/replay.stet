@@ -135,7 +135,6 @@ pub fn bill(tariffs: [Tariff], take loads: List<List<Mbps>>) -> Replay {
   var invoices = List<Invoice>()
   for i, tariff in tariffs {
     invariant invoices.size == i
-    invariant every j in 0..i { follows(invoices[j], tariffs[j], loads_of(loads, j)) }
     invariant invoices.sum(invoice => invoice.total.units)
       == range_list(0, i).sum(j => amount_due(tariffs[j], loads_of(loads, j)))
 

@@ -27,12 +27,7 @@ fn Tally.new(take steps: List<Size>, step_count: Size) -> Tally {
 
   blocks = step_count / block_size + 1
   var by_step = List.filled(blocks * block_size, 0), by_block = List.filled(blocks, 0)
-  for at, step in steps {
-    invariant every other, count in by_step { count == steps[..at].count(it => it == other) }
-    invariant every block, count in by_block {
-      count == steps[..at].count(it => it / block_size == block)
-    }
-
+  for step in steps {
     by_step[step] += 1
     by_block[step / block_size] += 1
   }
@@ -138,10 +133,6 @@ pub fn usages(scheduled: [Mbps], during: [Mbps], intervals: Size, free: Size) ->
   var found = List<Mbps>()
   for start in 0..scheduled.size - intervals + 1 {
     invariant found.size == start
-    invariant every done, usage in found {
-      is_usage(usage, spliced(scheduled, during, done, intervals), free)
-    }
-
     invariant tally.steps == spliced(scheduled_steps, steps_during, max(start - 1, 0), intervals)
 
     if start > 0 {
@@ -150,7 +141,6 @@ pub fn usages(scheduled: [Mbps], during: [Mbps], intervals: Size, free: Size) ->
       tally.set(entered, steps_during[entered])
     }
 
-    prove tally.steps == spliced(scheduled_steps, steps_during, start, intervals)
     step = tally.usage(free)
     found.push(distinct[step])
     proof step_gives_usage(

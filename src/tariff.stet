@@ -246,10 +246,7 @@ proof fn least_usage_is_usage(usage: Mbps, loads: [Mbps], free: Int, high: Int) 
   claim usage == least_usage(loads, free, high)
   decreases high
 
-  if usage < high {
-    prove loads.count(load => load > high - 1) <= loads.count(load => load > usage)
-    least_usage_is_usage(usage, loads, free, high - 1)
-  }
+  if usage < high { least_usage_is_usage(usage, loads, free, high - 1) }
 }
 
 // So any two ways of billing the same loads agree to the cent.
@@ -258,7 +255,6 @@ pub proof fn invoice_is_amount_due(invoice: Invoice, tariff: Tariff, loads: [Mbp
   claim invoice.total.units == amount_due(tariff, loads)
 
   usage_is_unique(invoice.usage_mbps, loads, invoice.unbilled_intervals)
-  prove invoice.unbilled_intervals == loads.size * tariff.unbilled_percent.units / 10_000
   lines_are_rounded_cost(invoice.lines, tariff.tiers, invoice.billed_mbps, tariff.tiers.size)
 }
 

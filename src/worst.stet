@@ -104,7 +104,6 @@ fn totals(
     at = known.find_where(it => it.carrier == i and it.during == loads) else known.size
     if at == known.size {
       ordinary = scheduled.map(row => row[i])
-      prove ordinary == loads_of(scheduled, i)
       known.push(Priced {
         carrier: i,
         during: loads,
@@ -113,7 +112,6 @@ fn totals(
     }
 
     bills = known[at].bills
-    prove are_bills(bills, tariff, loads_of(scheduled, i), loads_of(during, i), intervals)
     prove every start, bill in bills {
       bill == amount_due(tariff, loads_of(spliced(scheduled, during, start, intervals), i))
     } by {
@@ -145,7 +143,6 @@ fn least_totals(tariffs: [Tariff], ordinary: Replay, down: Size, intervals: Size
   var least = List<Int>(), known = List<Priced>()
   orders = outage.failover_orders(tariffs.size, down)
   for done, order in orders {
-    invariant are_priced(known, tariffs, ordinary.loads, intervals)
     invariant least.size == if done == 0 { 0 } else { ordinary.loads.size - intervals + 1 }
     invariant every start, cents in least {
       is_least(cents, Outage { down, start, intervals }, tariffs, ordinary, orders[..done])
@@ -153,10 +150,6 @@ fn least_totals(tariffs: [Tariff], ordinary: Replay, down: Size, intervals: Size
 
     during = outage.failed_over(tariffs, ordinary, down, order)
     found = totals(tariffs, ordinary.loads, during, intervals, edit known)
-    prove every start, cents in found {
-      cents == total_in_order(Outage { down, start, intervals }, tariffs, ordinary, order)
-    }
-
     least = if done == 0 {
       found
     } else {
@@ -226,6 +219,7 @@ pub fn find(tariffs: [Tariff], ordinary: Replay, intervals: Size) -> Worst {
 
   var worst = worst_of_carrier(tariffs, ordinary, 0, intervals)
   for down in 1..tariffs.size {
+    // So far, it's the worst outage of the carriers that are listed before this one.
     invariant is_worst(worst, tariffs, ordinary, intervals, 0, down)
 
     found = worst_of_carrier(tariffs, ordinary, down, intervals)

@@ -116,8 +116,8 @@ afresh after the outage, so a buyer who does that may pay less.**
 - **`worst_outage`** has the `carrier`, `start` and `total` of the dearest outage of `outage_intervals`,
   over each of the row's carriers and every start that fits in the month. One with no room is worse than
   any price, and its `total` is null. A tie goes to the earliest start, and then to the carrier listed
-  first. At the largest limits, a page of 50 took 2 to 4 seconds. A busy server may refuse such a long
-  read with 429 or 503.
+  first. At the largest limits, a page of 50 took 1 to 3 seconds, and one of 200 about ten. A busy
+  server may refuse such a long read with 429 or 503.
 
 A missing or bad parameter gets 400 with its `field`. `carrier` has to be spelled as it's listed.
 

@@ -21,7 +21,7 @@ pub type Get =
   | tariff(id: Text)
   | offers(id: Text)
   | ranking(id: Text, wanted: results.Wanted)
-  | combination(id: Text, rank: Size)
+  | combination(id: Text, rank: Size)  // Its page, its schedule and its outages.
 
 type Outcome =
   | tenders(tenders.TendersResponse)

@@ -232,6 +232,12 @@ pub fn Chosen.outage_page(self, asked: Outage) -> OutageResponse? {
 }
 
 fn Chosen.worst_outage(self, intervals: Size) -> WorstResponse {
+  claim if worst.find(@tariffs, @replay(), intervals) returns it {
+    result.carrier == @carriers[it.outage.down]
+      and result.start == it.outage.start
+      and result.total == it.total
+  }
+
   found = worst.find(@tariffs, @replay(), intervals)
   WorstResponse {
     carrier: @carriers[found.outage.down],

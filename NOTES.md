@@ -1,7 +1,10 @@
 # Notes
 
 ## Open questions
-None.
+- **May a buyer take back the invitation of a carrier that has sealed a tariff?** The ticket doesn't say,
+  and it would withdraw that tariff, against rule 6. So it gets 409 `has_sealed` until the carrier
+  withdraws the tariff itself. The cost is that a stranger who was invited by mistake can keep its place,
+  and be ranked, by sealing. The buyer's only way out is then still to delete the tender.
 
 ## What must always hold
 1. In every interval, the traffic that's assigned adds up exactly to my demand.
@@ -22,15 +25,23 @@ None.
 13. Through an outage the down carrier carries nothing, the loads add up exactly to demand within each
     capacity, and each invoice follows its tariff to the cent.
 14. A recommended combination never gets `no_room`.
+15. Once I'm told that an invitation is taken back, that carrier sees nothing more of the tender and can't
+    bid in it, even after a crash, unless I invite it again.
+16. Taking back one invitation changes nothing for any other carrier.
+17. A request that's refused changes nothing.
 
 ## Other rules
-- A buyer may invite their own account, as to enter a contract that they already have.
+- A buyer may invite their own account, as to enter a contract that they already have. Taking that
+  invitation back also withdraws their own tariff.
 - Anyone may invite a carrier, and it can't refuse an invitation.
 - Deleting an account deletes its tenders, and takes it out of others' tenders that are still open.
   Its tariffs leave those before the reply, and the rest follows shortly. A tender that has closed
   keeps the carrier's name and tariff.
-- A tender's terms and traffic can't be changed, it can't be closed early, and an invitation can't be
-  taken back. The buyer can delete the tender at any time, and its tariffs go with it.
+- A tender's terms and traffic can't be changed, and it can't be closed early. The buyer can delete the
+  tender at any time, and its tariffs go with it.
+- In taking back an invitation, an empty `name=` counts as a name that isn't on the list.
+- A carrier whose invitation was taken back still gets the first, empty 204 if it repeats an earlier
+  write under the same `idempotency-key`. That stores nothing, and shows nothing of the tender.
 - A tariff that arrives at the very moment of `closes_at` is too late. That time is rounded down to a
   whole millisecond, and has to be before the year 10000 in UTC.
 - Two tenders are ranked at a time, and buyers take turns, so one buyer's ranking may wait for another's.

@@ -1,4 +1,5 @@
-// The routes by which a buyer invites carriers, and a carrier finds its invitations.
+// The routes by which a buyer invites carriers or takes that back, and a carrier finds its
+// invitations.
 import error
 import json { Json }
 import server/http { Created, Reply, Request, Response, SignedIn }
@@ -11,6 +12,7 @@ import ./tenders { TenderResponse }
 pub fn add_routes(edit router: http.Router<Text>) {
   router.write("POST /tenders/:id/carriers", invite)
   router.read("GET /tenders/:id/carriers", list_carriers)
+  router.write("DELETE /tenders/:id/carriers", uninvite)
   router.read("GET /invitations", list_invitations)
 }
 
@@ -30,6 +32,29 @@ fn invite(caller: SignedIn<Text>, request: Request, id: Str, new: NewCarrier) ->
     state.invitations.insert((id, carrier.id), Invitation { name: carrier.name })
     Created(CarrierResponse { name: carrier.name, has_sealed: false }).respond()
   })
+}
+
+data WantedCarrier is http.Query { name: Text }
+
+fn uninvite(caller: SignedIn<Text>, request: Request, id: Str, wanted: WantedCarrier) -> Response {
+  database.write(request, caller, (state, tx) => {
+    take_back(edit state, access.writer_for(tx), id, wanted.name, tx.now)
+    http.empty(204)
+  })
+}
+
+// Takes back the invitation that's listed under exactly this name.
+fn take_back(edit state: State, viewer: Viewer, id: Str, name: Str, now: Moment) {
+  tenders.require_open(access.own_tender(state, viewer, id), now)
+  invited = state.invitations.all().under(id).to_list()
+  (key, _) = invited.first_where(((_, it)) => it.name == name) else fail error.not_found()
+
+  // A tariff can't outlast its invitation, and only its carrier may withdraw it.
+  if state.tariffs.has(key) {
+    fail error.conflict("That carrier has to withdraw its tariff first.", code: "has_sealed")
+  }
+
+  state.invitations.remove(key)
 }
 
 pub data CarriersResponse is Json { carriers: List<CarrierResponse> }

@@ -306,6 +306,8 @@ test "a carrier learns nothing of the traffic but its peak and its length" with 
     expect ann.get(path).text_at("status") == "ranked"
     expect cy.get(path).text_at("status") == "closed"
     expect cy.delete("{path}/tariff").status() == 409
+    expect take_back(cy, path, "cy").status() == 404
+    expect take_back(anonymous(), path, "cy").status() == 401
   })
 }
 
@@ -616,12 +618,18 @@ test "the length of the worst outages has to fit the month, even for an empty pa
   })
 }
 
+// North and south seal README.md's tariffs. Returns the tender's path, and north.
+fn open_readme_tender(buyer: TestClient) -> (Text, TestClient) {
+  path = open_tender(buyer, [100, 900, 40, 1000])
+  north = enter(buyer, path, "north", flat(1000, 2, unbilled: 25, commit: 10))
+  _ = enter(buyer, path, "south", tiered(1000, [(0, 0.5), (45, 0.085)], unbilled: 25))
+  (path, north)
+}
+
 test "README.md's tender replays its worst outage at the total that was shown" with scenarios {
   with_server(() => {
     cdn = sign_up("cdn")
-    path = open_tender(cdn, [100, 900, 40, 1000])
-    _ = enter(cdn, path, "north", flat(1000, 2, unbilled: 25, commit: 10))
-    _ = enter(cdn, path, "south", tiered(1000, [(0, 0.5), (45, 0.085)], unbilled: 25))
+    (path, _) = open_readme_tender(cdn)
     wait_for_results(cdn, path)
 
     ranking = cdn.get("{path}/combinations?outage_intervals=1")
@@ -1133,5 +1141,108 @@ test "no reply to a carrier changes when the ranking finishes" with scenarios {
 
     wait_for_results(cdn, path, 0s)
     for i, reply in every_reply(carrier, path) { expect reply == while_replaying[i] }
+  })
+}
+
+fn take_back(buyer: TestClient, path: Str, name: Str) -> Reply {
+  buyer.delete("{path}/carriers?name={name.percent_encode()}")
+}
+
+// Each carrier that's listed, and whether it has sealed.
+fn carriers_of(buyer: TestClient, path: Str) -> List<(Text, Bool)> {
+  list = buyer.get("{path}/carriers")
+  List.filled_by(list.int_at("carriers.size"), i => {
+    (list.text_at("carriers.{i}.name"), list.json_at("carriers.{i}.has_sealed") == "true")
+  })
+}
+
+test "a buyer takes back invitations until the deadline, and the rest are ranked as before"
+    with scenarios {
+  with_server(() => {
+    cdn = sign_up("cdn")
+    (path, north) = open_readme_tender(cdn)
+    (n0rth, west) = (sign_up("n0rth"), sign_up("west"))
+    sealed: List<(Text, Bool)> = [("north", true), ("south", true)]
+
+    // A stranger is invited by mistake, and is shut out for good.
+    expect invite(cdn, path, "n0rth").status() == 201 and n0rth.get(path).status() == 200
+    expect take_back(cdn, path, "n0rth").status() == 204
+    for restarts in [false, true] {
+      if restarts {
+        kill()
+        start([])
+      }
+
+      expect carriers_of(cdn, path) == sealed
+      expect n0rth.get("/invitations").int_at("tenders.size") == 0
+      expect n0rth.get(path).status() == 404 and seal(n0rth, path, flat(1000, 1)).status() == 404
+    }
+
+    // The name has to be sent, and to be on the list.
+    for name in ["n0rth", "nobody", ""] { expect take_back(cdn, path, name).status() == 404 }
+    for caller in [cdn, north, west] {
+      unnamed = caller.delete("{path}/carriers")
+      expect unnamed.status() == 400 and unnamed.text_at("field") == "name"
+    }
+
+    // It can be invited again. Only the buyer takes that back, and only as it's spelled.
+    expect invite(cdn, path, "n0rth").status() == 201 and n0rth.get(path).status() == 200
+    expect take_back(cdn, path, "N0RTH").status() == 404
+    for caller in [north, n0rth, west] { expect take_back(caller, path, "n0rth").status() == 404 }
+    expect carriers_of(cdn, path) == sealed + [("n0rth", false)]
+    expect take_back(cdn, path, "n0rth").status() == 204
+
+    // A buyer that takes back its own invitation is still the buyer.
+    expect invite(cdn, path, "cdn").status() == 201 and take_back(cdn, path, "cdn").status() == 204
+    expect "/tenders/{cdn.get("/tenders").text_at("tenders.0.id")}" == path
+    expect cdn.get(path).status() == 200 and cdn.get("{path}/traffic").status() == 200
+    expect cdn.get("/invitations").int_at("tenders.size") == 0
+
+    // After the deadline it's too late, whatever the name.
+    expect invite(cdn, path, "west").status() == 201
+    wait_for_results(cdn, path)
+    for name in ["west", "nobody", "north"] {
+      late = take_back(cdn, path, name)
+      expect late.status() == 409 and late.text_at("error") == "closed"
+      expect take_back(west, path, name).status() == 404
+    }
+
+    expect carriers_of(cdn, path) == sealed + [("west", false)]
+    ranking = cdn.get("{path}/combinations")
+    expect List.filled_by(ranking.int_at("count"), i => ranking.json_at("combinations.{i}.total"))
+      == ["46.33", "95.18", "1800.00"]
+  })
+}
+
+test "taking back an invitation frees its place, and leaves the carrier's others" with scenarios {
+  with_server(() => {
+    ann = sign_up("ann")
+    (full, second) = (open_tender(ann), open_tender(ann))
+    transit = as_user("transit").with_login(join_as("A&B Transit"))
+    for path in [full, second] { expect invite(ann, path, "A&B Transit").status() == 201 }
+    for i in 2..=17 { _ = sign_up("carrier{i}") }
+    for i in 2..=16 { expect invite(ann, full, "carrier{i}").status() == 201 }
+
+    expect invite(ann, full, "carrier17").status() == 409
+    expect ann.delete("{full}/carriers?name=A%26B%20Transit").status() == 204
+    expect invite(ann, full, "carrier17").status() == 201
+    expect invite(ann, full, "A&B Transit").status() == 409
+    left = transit.get("/invitations")
+    expect left.int_at("tenders.size") == 1 and "/tenders/{left.text_at("tenders.0.id")}" == second
+  })
+}
+
+test "a carrier that has sealed stays invited until it withdraws its tariff" with scenarios {
+  with_server(() => {
+    ann = sign_up("ann")
+    path = open_tender(ann)
+    cy = enter(ann, path, "cy", flat(1000, 2))
+    rows = scenarios.stored_rows()
+    refused = take_back(ann, path, "cy")
+    expect refused.status() == 409 and refused.text_at("error") == "has_sealed"
+    expect scenarios.stored_rows() == rows
+
+    expect cy.delete("{path}/tariff").status() == 204 and take_back(ann, path, "cy").status() == 204
+    expect carriers_of(ann, path).is_empty()
   })
 }

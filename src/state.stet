@@ -170,11 +170,12 @@ pub State is saved_state.Stored {
 
     invited_in_time = invitations.all_changes(before.invitations, ((id, carrier), _, row) => {
       tender = tenders.get(id) else return row is none
-      tender.is_open(tx.now) and tx.user_id == if row is none { carrier } else { tender.buyer }
+      tender.is_open(tx.now)
+        and (tx.user_id == tender.buyer or (row is none and tx.user_id == carrier))
     })
 
     kept_invited_in_time = tx.keeps_rule(
-      "a buyer invites and a carrier leaves, while the tender is open",
+      "a buyer invites or takes that back, and a carrier leaves, while the tender is open",
       invited_in_time,
     )
     proved require kept_invited_in_time

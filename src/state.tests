@@ -86,7 +86,7 @@ test "traffic is the buyer's, and comes and goes with its tender" {
   expect is_allowed == (owner == "ann")
 }
 
-test "a buyer invites and a carrier leaves, while the tender is open" {
+test "a buyer invites or takes that back, and a carrier leaves, while the tender is open" {
   (user, now) = (each("ann", "bo", "cy"), each(in_time, deadline))
   expect open_state().allows(user, now, state => state.invite("bo"))
     == (user == "ann" and now == in_time)
@@ -94,6 +94,11 @@ test "a buyer invites and a carrier leaves, while the tender is open" {
     state.invitations.remove(("t", "cy"))
     state.tariffs.remove(("t", "cy"))
   }) == (user == "cy" and now == in_time)
+
+  var unsealed = open_state()
+  unsealed.tariffs.remove(("t", "cy"))
+  expect unsealed.allows(user, now, state => state.invitations.remove(("t", "cy")))
+    == (user != "bo" and now == in_time)
 }
 
 test "only its carrier changes a tariff, while the tender is open" {
@@ -106,7 +111,9 @@ test "only its carrier changes a tariff, while the tender is open" {
 }
 
 test "a tariff belongs to a carrier that's invited" {
-  expect not open_state().allows("cy", in_time, state => state.invitations.remove(("t", "cy")))
+  for remover in ["ann", "cy"] {
+    expect not open_state().allows(remover, in_time, state => state.invitations.remove(("t", "cy")))
+  }
 
   (user, owner) = each(("bo", "bo"), ("cy", "ann"))
   expect not open_state()

@@ -51,7 +51,7 @@ api $buyer "$tender/combinations/1/outage?carrier=north&start=0&intervals=1"  # 
 | `DELETE /tenders/:id` | the buyer | Deletes the tender and all that's in it |
 | `GET /tenders/:id/traffic` | the buyer | The samples |
 | `POST`, `GET /tenders/:id/carriers` | the buyer | Invite an account by `name`, or see who's invited and who has sealed |
-| `DELETE /tenders/:id/carriers` | the buyer | Takes back the invitation that's listed under `?name=`, unless that carrier has sealed |
+| `DELETE /tenders/:id/carriers` | the buyer | Takes back the invitation that's listed under `?name=`, unless it's another account's and that carrier has sealed |
 | `PUT`, `GET`, `DELETE /tenders/:id/tariff` | a carrier | Seal or replace, read, or withdraw their own tariff |
 | `GET /tenders/:id/offers` | the buyer | The tariffs, once the tender is ranked |
 | `GET /tenders/:id/combinations` | the buyer | The ranking. Takes `offset` and `limit`, and `outage_intervals` to add each row's `worst_outage` |

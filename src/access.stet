@@ -6,7 +6,7 @@ import server/http
 import server/private_rows { Private, Reader }
 import server/saved_state { Tx }
 import ./ranking { Offer }
-import ./state { CombinationSize, Results, State, Tender }
+import ./state { CarrierKey, CombinationSize, Results, State, Tender }
 import ./tariff { Tariff }
 import ./traffic { Samples }
 
@@ -41,6 +41,8 @@ pub fn invited_tender(state: State, viewer: Viewer, id: Str) -> Tender {
   if not state.invitations.has((id, viewer.member())) { fail error.not_found() }
   error.found(state.tenders.get(id))
 }
+
+pub fn is_carrier(viewer: Viewer, key: CarrierKey) -> Bool { key.1 == viewer.member() }
 
 // A tender is shown to its buyer and to the carriers that are invited.
 pub fn visible_tender(state: State, viewer: Viewer, id: Str) -> Tender {

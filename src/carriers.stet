@@ -51,7 +51,11 @@ fn take_back(edit state: State, viewer: Viewer, id: Str, name: Str, now: Moment)
 
   // A tariff can't outlast its invitation, and only its carrier may withdraw it.
   if state.tariffs.has(key) {
-    fail error.conflict("That carrier has to withdraw its tariff first.", code: "has_sealed")
+    if not access.is_carrier(viewer, key) {
+      fail error.conflict("That carrier has to withdraw its tariff first.", code: "has_sealed")
+    }
+
+    state.tariffs.remove(key)  // The buyer had invited itself.
   }
 
   state.invitations.remove(key)

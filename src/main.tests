@@ -1246,3 +1246,27 @@ test "a carrier that has sealed stays invited until it withdraws its tariff" wit
     expect carriers_of(ann, path).is_empty()
   })
 }
+
+test "a buyer that takes back its own invitation withdraws its own tariff, and no other"
+    with scenarios {
+  with_server(() => {
+    cdn = sign_up("cdn")
+    (path, _) = open_readme_tender(cdn)
+    other = open_tender(cdn)
+    for it in [path, other] {
+      expect invite(cdn, it, "cdn").status() == 201 and seal(cdn, it, flat(1000, 1)).status() == 204
+    }
+
+    expect take_back(cdn, path, "cdn").status() == 204
+    expect cdn.get("{path}/tariff").status() == 404 and cdn.get("{other}/tariff").status() == 200
+    expect seal(cdn, path, flat(1000, 1)).status() == 404
+    if each(false, true) {
+      expect invite(cdn, path, "cdn").status() == 201
+      expect carriers_of(cdn, path).has(("cdn", false))
+    }
+
+    wait_for_results(cdn, path)
+    expect cdn.get("{path}/offers").int_at("offers.size") == 2
+    expect cdn.get("{path}/combinations").json_at("combinations.0.total") == "46.33"
+  })
+}

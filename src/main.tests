@@ -1270,3 +1270,114 @@ test "a buyer that takes back its own invitation withdraws its own tariff, and n
     expect cdn.get("{path}/combinations").json_at("combinations.0.total") == "46.33"
   })
 }
+
+test "a carrier whose invitation was taken back gets the same replies as a stranger"
+    with scenarios {
+  with_server(() => {
+    (ann, stranger) = (sign_up("ann"), sign_up("di"))
+    path = open_tender(ann)
+    _ = enter(ann, path, "south", flat(1000, 2))
+    west = enter(ann, path, "west", flat(1000, 1))
+    expect west.delete("{path}/tariff").status() == 204
+    expect take_back(ann, path, "west").status() == 204
+    expect every_reply(west, path) == every_reply(stranger, path)
+
+    wait_for_results(ann, path)
+    expect every_reply(west, path) == every_reply(stranger, path)
+    expect ann.get("{path}/offers").int_at("offers.size") == 1
+  })
+}
+
+test "repeating a write doesn't get a carrier back in, or take out one that's invited again"
+    with scenarios {
+  with_server(() => {
+    (ann, cy) = (sign_up("ann"), sign_up("cy"))
+    path = open_tender(ann)
+    (ann_once, cy_once) =
+      (ann.with_header("idempotency-key", "k"), cy.with_header("idempotency-key", "k"))
+    expect invite(ann, path, "cy").status() == 201
+    expect seal(cy_once, path, flat(1000, 1)).status() == 204
+    expect cy.delete("{path}/tariff").status() == 204
+    expect take_back(ann_once, path, "cy").status() == 204
+
+    repeat = seal(cy_once, path, flat(1000, 1))
+    expect repeat.status() == 204 and repeat.body == "" and cy.get("{path}/tariff").status() == 404
+
+    expect invite(ann, path, "cy").status() == 201
+    expect take_back(ann_once, path, "cy").status() == 204
+    expect take_back(ann_once, path, "di").text_at("error") == "key_reused"
+    expect carriers_of(ann, path) == [("cy", false)]
+  })
+}
+
+test "a rival can't tell that an invitation was taken back" with scenarios {
+  two_worlds.run(with_server, worlds => {
+    (ann, _) = (sign_up("ann"), sign_up("cy"))
+    path = open_tender(ann, closes_in: 30 * day)
+    di = enter(ann, path, "di", flat(1000, 2))
+    expect invite(ann, path, "cy").status() == 201
+    taken =
+      worlds.secretly(owner: ann, outsiders: [di, anonymous()], () => take_back(ann, path, "cy"))
+    expect taken.status() == 204 and take_back(di, path, "cy").status() == 404
+  })
+}
+
+test "whatever fails as an invitation is taken back, the buyer is told the truth" with scenarios {
+  with_server(() => {
+    (ann, cy) = (sign_up("ann"), sign_up("cy"))
+    path = open_tender(ann, closes_in: day)
+    expect invite(ann, path, "cy").status() == 201
+    reply = simulate(() => take_back(ann, path, "cy"))
+    power_loss()
+    start([])
+
+    is_listed = not carriers_of(ann, path).is_empty()
+    if reply.end is :status(204) { expect not is_listed }
+    if reply.end is :status(400..=499 | 507) { expect is_listed }
+    expect cy.get(path).status() == if is_listed { 200 } else { 404 }
+    expect seal(cy, path, flat(1000, 1)).status() == if is_listed { 204 } else { 404 }
+  })
+}
+
+test "of a tariff and a taking back that race, just one is accepted" with scenarios {
+  with_server(() => {
+    (ann, cy) = (sign_up("ann"), sign_up("cy"))
+    path = open_tender(ann)
+    expect invite(ann, path, "cy").status() == 201
+    delay = Duration.from_ms(each(0, 4, 8))
+    statuses = simulate(only: [], () => {
+      tasks.map_index(2, i => {
+        wait(if i == 0 { delay } else { 4ms })
+        if i == 0 {
+          take_back(ann, path, "cy").status()
+        } else {
+          seal(cy, path, flat(1000, 1)).status()
+        }
+      })
+    })
+
+    wait_for_results(ann, path)
+    offers = ann.get("{path}/offers").int_at("offers.size")
+    expect (statuses == [204, 404] and offers == 0) or (statuses == [409, 204] and offers == 1)
+  })
+}
+
+test "of takings back that race the deadline, just those that were accepted count" with scenarios {
+  with_server(() => {
+    ann = sign_up("ann")
+    path = open_tender(ann, closes_in: 1m)
+    deadline = json.decode<Moment>(ann.get(path).json_at("closes_at"))
+    carriers = ["cy", "di", "ed"].map(name => sign_up(name))
+    for carrier in carriers { expect invite(ann, path, carrier.name).status() == 201 }
+    wait(deadline - Clock.now() - Duration.from_ms(each(0, 4, 8, 16)))
+    is_late = Clock.now() >= deadline
+    statuses = simulate(only: [], () => {
+      tasks.map_index(3, i => take_back(ann, path, carriers[i].name).status())
+    })
+
+    for i, status in statuses {
+      expect status == 409 or (status == 204 and not is_late)
+      expect carriers[i].get(path).status() == if status == 204 { 404 } else { 200 }
+    }
+  })
+}

@@ -162,6 +162,13 @@ These hold for every input, for calls that return. They trust sign-in, the store
 - **Changes.** Only its carrier changes a tariff, and only before the deadline, except that it's deleted
   with its tender. A tender's terms and traffic never change, it never closes early or reopens, and its
   results are never replaced. These are checked again at every change.
+- **Taking back an invitation** removes one that's listed under the given name, and leaves that carrier
+  no tariff in the tender. No other invitation changes, nor any tender, traffic or results, nor anyone's
+  tariff but the buyer's own. It goes through only for the buyer before the deadline, and is then refused
+  only if the name isn't listed or is another account's that has sealed. A refusal changes nothing.
+- **The uninvited.** No tariff is stored for a carrier that isn't invited. An account that has neither an
+  invitation nor a tariff in someone else's tender gets 404 from each of that tender's GETs that
+  src/privacy.stet lists.
 - **Names.** No code renames an account, and the one function that removes an account also gives its
   name to a new placeholder, in the same change.
 
@@ -197,6 +204,8 @@ The quotas of 100 tenders for a buyer and 16 carriers for a tender.
   can't tell whether a carrier has sealed.
 - That a carrier is shown `closed` and the buyer all three statuses, and that the refusals of a carrier's
   writes don't change when the ranking ends.
+- The codes and order of the refusals to take back an invitation. That one that's taken back frees its
+  place, leaves `GET /invitations`, shows nothing to a rival, and stays gone through crashes and races.
 - That a tariff that's withdrawn in time stays unopened, as does one whose account is deleted in time.
 - That a placeholder keeps the same spellings taken as its account did, through crashes and races, that
   nobody can log in as one or invite one, and that the account's id and password are erased.

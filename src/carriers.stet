@@ -6,7 +6,7 @@ import server/http { Created, Reply, Request, Response, SignedIn }
 import server/verbs { Verbs }
 import ./access { Viewer }
 import ./accounts
-import ./state { database, Invitation, State }
+import ./state { database, CarrierKey, Invitation, State }
 import ./tenders { TenderResponse }
 
 pub fn add_routes(edit router: http.Router<Text>) {
@@ -43,8 +43,56 @@ fn uninvite(caller: SignedIn<Text>, request: Request, id: Str, wanted: WantedCar
   })
 }
 
+spec fn is_listed(state: State, id: Str, carrier: Str, name: Str) -> Bool {
+  state.invitations.row((id, carrier)) is some(invitation) and invitation.name == name
+}
+
+spec fn is_buyer_in_time(state: State, member: Str, id: Str, now: Moment) -> Bool {
+  state.tenders.row(id) is some(tender)
+    and tender.buyer == member
+    and tender.status == :open
+    and now < tender.terms.closes_at
+}
+
 // Takes back the invitation that's listed under exactly this name.
 fn take_back(edit state: State, viewer: Viewer, id: Str, name: Str, now: Moment) {
+  // It's refused for just these reasons, and then changes nothing.
+  claim if not is_buyer_in_time(old state, viewer.member(), id, now) { fails }
+  claim if fails and is_buyer_in_time(old state, viewer.member(), id, now) {
+    (every carrier: Text { not is_listed(old state, id, carrier, name) }) or any carrier: Text {
+      is_listed(old state, id, carrier, name)
+        and carrier != viewer.member()
+        and (old state).tariffs.row((id, carrier)) is not none
+    }
+  }
+
+  claim if fails { identical(state, old state) }
+
+  // The carrier of that name is left with nothing in this tender, and no other row changes.
+  claim if succeeds {
+    any carrier: Text {
+      is_listed(old state, id, carrier, name)
+        and state.invitations.row((id, carrier)) is none
+        and state.tariffs.row((id, carrier)) is none
+        and state.invitations.differs_only_at((old state).invitations, (id, carrier))
+    }
+  }
+
+  claim identical(state, State {
+    ..old state,
+    invitations: state.invitations,
+    tariffs: state.tariffs,
+  })
+
+  // Nobody loses a tariff but the caller, along with its own invitation.
+  claim every key: CarrierKey {
+    state.tariffs.row(key) == (old state).tariffs.row(key)
+      or (key.0 == id
+        and key.1 == viewer.member()
+        and is_listed(old state, id, key.1, name)
+        and state.invitations.row(key) is none)
+  }
+
   tenders.require_open(access.own_tender(state, viewer, id), now)
   invited = state.invitations.all().under(id).to_list()
   (key, _) = invited.first_where(((_, it)) => it.name == name) else fail error.not_found()

@@ -114,3 +114,34 @@ pub fn end_of_ranking_is_hidden(
   state.tenders.put(id, tender)
   proof_only(identical(before, outcome_of(state, viewer, get)))
 }
+
+fn Get.is_about(self, tender_id: Str) -> Bool {
+  match self {
+    :tenders | :invitations(_) => false
+    :tender(id) | :traffic(id) | :carriers(id) | :tariff(id) | :offers(id) => id == tender_id
+    :ranking(id, _) | :combination(id, _) => id == tender_id
+  }
+}
+
+// Someone with no invitation and no tariff, as after `carriers.take_back`, gets 404 from each GET
+// of the tender, unless they're its buyer.
+pub fn tender_is_hidden_from_uninvited(
+  state: State,
+  viewer: Viewer,
+  get: Get,
+  id: Text,
+) -> ProofOnly<Bool> fails nothing {
+  claim result
+
+  buyer = state.tenders.get(id)?.buyer else return proof_only(true)
+  if viewer.member() == buyer or state.traffic.get(id)?.owner != some(buyer) {
+    return proof_only(true)
+  }
+
+  key = (id, viewer.member())
+  if state.invitations.has(key) or state.tariffs.has(key) or not get.is_about(id) {
+    return proof_only(true)
+  }
+
+  proof_only(identical(outcome_of(state, viewer, get), :refused(error.not_found())))
+}

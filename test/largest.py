@@ -114,6 +114,17 @@ def check_worst_outages(buyer, path, intervals, traffic, tariffs):
         assert not any(row[down] for row in schedule["loads_mbps"][worst["start"]:][:intervals])
 
 
+def check_taking_back(buyer, path, name, carrier, tariff):
+    """Takes one carrier out of the full tender, and then lets it back in."""
+    listed = call(buyer, "GET", f"{path}/carriers")["carriers"]
+    call(carrier, "DELETE", f"{path}/tariff")
+    call(buyer, "DELETE", f"{path}/carriers?name={name}")
+    assert call(buyer, "GET", f"{path}/carriers")["carriers"] == [it for it in listed if it["name"] != name]
+    assert call(carrier, "GET", "/invitations")["tenders"] == []
+    call(buyer, "POST", f"{path}/carriers", {"name": name})
+    call(carrier, "PUT", f"{path}/tariff", tariff)
+
+
 def main():
     rng = random.Random(1)
     traffic = make_traffic(rng)
@@ -131,6 +142,7 @@ def main():
         for name, tariff in tariffs.items():
             call(buyer, "POST", f"{path}/carriers", {"name": name})
             call(tokens[name], "PUT", f"{path}/tariff", tariff)
+        check_taking_back(buyer, path, "carrier0", tokens["carrier0"], tariffs["carrier0"])
 
         while call(buyer, "GET", path)["status"] == "open":
             time.sleep(0.1)

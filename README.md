@@ -126,14 +126,18 @@ A missing or bad parameter gets 400 with its `field`. `carrier` has to be spelle
 
 These hold for every input, for calls that return. They trust sign-in, the store and the job queue.
 
+**It isn't proved that a total is the cheapest possible, or close to it.** A total is right for the
+schedule that steering found. A poor schedule raises it, and can change a combination's rank or its
+forecasts. REVIEWS.md has months where that happens.
+
 - **Schedules.** In every interval, the loads add up exactly to the demand, and each is within its
-  carrier's capacity, whatever the search came up with.
+  carrier's capacity.
 - **Invoices.** Each one on a combination's page follows the named carrier's tariff to the cent, for
   that carrier's loads in the schedule. The page's total is the sum of its invoices.
 - **The ranking** is made from the tender's stored traffic, its `max_carriers` and every tariff that's
   stored for it. It has each combination within that limit that can carry the peak, once, and nothing
   else. No carrier is in a combination twice, and each total is what its replay bills. The recommended
-  ones come first, and each kind is in order of total, and then of size.
+  ones come first. They, and then the rest, go by lowest total, and then by fewest carriers.
 - **`recommended`** is true exactly when the combination can carry every interval with any one carrier
   down. The list and a combination's own page both show that, and they show the same total.
 - **A forecast** has the grown traffic's peak. It says `survives_outage` exactly when that traffic fits
@@ -149,31 +153,36 @@ These hold for every input, for calls that return. They trust sign-in, the store
   unless that one does. It fits in the month, and replaying it gives the same total, or no room if its
   total is null. A tie goes to the earliest start, and then to the carrier listed first. Adding it to a
   page changes nothing else there.
-- **The cost that the search compares** for a carrier's usage is within half a cent per tier of the
-  invoice for that usage, and never falls as usage rises.
-- **Secrets.** A stored tariff is only read for its own carrier, or by the job that ranks a tender that
-  has closed. Stored traffic and results are only read for their buyer, or the traffic by that job.
-  No GET's reply or refusal depends on what's in someone else's stored tariff, traffic or results. So
-  the buyer learns of tariffs only from the results. That covers the GETs that src/privacy.stet lists,
-  and says nothing of how long a reply takes.
-- **The end of a ranking.** Storing a tender's results and marking it `ranked` changes no reply or
-  refusal that those GETs give to anyone but its buyer. For `GET /tenders`, what's proved is that it
-  lists only the caller's own tenders.
+- **Prices in steering.** The price that steering puts on a carrier's usage is within half a cent per
+  tier of the invoice for that usage, and never falls as usage rises.
+- **Secrets.** A tariff is read only for its own carrier, and traffic and results only for their buyer,
+  except by the job that ranks a tender that has closed. No GET's reply or refusal depends on what's in
+  someone else's stored tariff, traffic or results. So the buyer sees who has sealed, but not what they
+  sealed until the tender is ranked. Carriers do see the traffic's peak and length, which are copied into
+  the tender's terms. It's only tested that the terms give away no more of it.
+- **The end of a ranking.** Storing a tender's results and marking it `ranked` changes no GET's reply or
+  refusal for anyone but its buyer. For `GET /tenders`, what's proved is that it lists only the caller's
+  own tenders.
 - **Changes.** Only its carrier changes a tariff, and only before the deadline, except that it's deleted
   with its tender. A tender's terms and traffic never change, it never closes early or reopens, and its
   results are never replaced. These are checked again at every change.
-- **Taking back an invitation** removes one that's listed under the given name, and leaves that carrier
-  no tariff in the tender. No other invitation changes, nor any tender, traffic or results, nor anyone's
-  tariff but the buyer's own. It goes through only for the buyer before the deadline, and is then refused
-  only if the name isn't listed or is another account's that has sealed. A refusal changes nothing.
-- **The uninvited.** No tariff is stored for a carrier that isn't invited. An account that has neither an
-  invitation nor a tariff in someone else's tender gets 404 from each of that tender's GETs that
-  src/privacy.stet lists.
+- **Taking back an invitation** is for the buyer alone, before the deadline. The buyer is refused only if
+  the name isn't listed, or is another account's that has sealed, and a refusal changes nothing. Otherwise
+  that one invitation goes. So does the buyer's own tariff, if the invitation was its own. No other
+  invitation or tariff changes, nor any tender, traffic or results.
+- **The uninvited.** An account that isn't invited to a tender has no tariff in it. Unless it's the
+  buyer, it gets 404 from each of that tender's GETs.
 - **Names.** No code renames an account, and the one function that removes an account also gives its
   name to a new placeholder, in the same change.
 
-The proofs of replies stop at the records that are sent, and don't cover their JSON. A carrier's name
-in them is the one on its invitation, and it's only tested that this is the account's.
+Those proofs stop in three places:
+
+- **Who may see what** is proved for the GETs that src/privacy.stet lists, which today is all that read
+  a tender. It isn't proved for the replies to writes.
+- **Time** isn't covered. A carrier can still tell when a ranking ends, by timing a tender of its own that
+  waits behind it.
+- **Replies** are covered up to the records that are sent, and not their JSON. A carrier's name in them is
+  the one on its invitation, and it's only tested that this is the account's.
 
 ## What's checked at every change
 
@@ -181,9 +190,9 @@ The quotas of 100 tenders for a buyer and 16 carriers for a tender.
 
 ## What's only tested
 
-- That steering is cheap. On small months, it's compared with a plain search that shares none of its
-  code, at whole and fractional prices. Before rounding, up to three carriers cost exactly the least
-  that any routing could, and so did four in a thousand fixed months. Each of 3,000 larger months, up to
+- That steering is cheap. On short months with tiny capacities, it's compared with a plain search that
+  shares none of its code. There, up to three carriers cost exactly the least that any routing could,
+  before rounding, and so did four in a thousand fixed months. Each of 3,000 larger months, up to
   full size, cost at most 1% more than the routing that it was made from. A search ten times as long
   saved under 0.2% where prices were close, and under 1% where they were very unequal. That's no
   guarantee: in runs by hand of 300,000 hard months with a known routing, 31 cost over 1% more than it,

@@ -74,3 +74,59 @@ README.md or NOTES.md names each of these gaps, or the rule behind it. I tried e
 - The largest tender with hard tariffs, killed every three seconds six times from its deadline. It was then
   ranked in 46 seconds. With 24 pages of 200 worst outages asked for at once, sealing still took 10 ms.
   Sixteen of those pages got 504 after 30 seconds, where README.md names only 429 and 503.
+
+## 2027-01-09, a second review, at d3cdcac
+
+This looked where the first didn't. The steering bug above is still open.
+
+### Bug: the server accepts more tenders than it can start with, so any stranger can take it down
+
+*Input.* Run the built server with `STET_MEMORY=512M`. From one address, join 35 accounts, and have each
+open 100 tenders whose `traffic_mbps` is 8,928 zeros. That's within every quota, and took 12 seconds. Every
+tender gets 201. Then stop the server with SIGTERM, and start it again with the same settings.
+
+- *Right:* it comes back with all that it acknowledged, or else it refuses those tenders as they arrive.
+  Rule 7 says that a tender closes and is ranked whatever crashes, and a restart shouldn't change that.
+- *The program:* each start exits with 2 and "the loaded data leaves no room to serve requests", and asks
+  for 628 MiB. So nobody can bid or read results, or delete the stranger's tenders.
+- *With 30 accounts* it does start, and `/healthz` gives 200. But a carrier's first tariff in a tender now
+  gets 507, where it got 204 just before the restart. A tender with 16 sealed tariffs was still `open`
+  and unranked two minutes after its deadline, when I stopped waiting.
+
+Ordinary traffic figures do the same. So did 30-day months of 8,640 samples, sent until the first 507, and
+so did a limit of 2G, with 17,935 tenders. With 8,192 samples each, a server that was filled until 507 came
+back. The log does warn that half of the memory is used, at about 2,770 tenders. I saw no data lost: with
+`STET_MEMORY=1G` it started, and ranked the late tender. I didn't try it with `STET_MEMORY` unset, where the
+limit is the whole machine's memory.
+
+### For the owner to decide
+
+- **One stranger can fill the server, and shut carriers out of a tender.** This needs no restart. At 512M,
+  44 accounts from one address did it in six seconds. An invited carrier's tariff then got 507, still did
+  ten seconds before the deadline, and the tender was ranked without it. One that had already sealed could
+  still change its price. The quota is for each account, and anyone can join.
+- **A rival can read a carrier's tariff by posing as the buyer, despite rule 5.** README.md allows names that
+  look alike. `сdn`, with a Cyrillic `с`, opened a tender with cdn's title, peak and length, all of which an
+  invited rival knows, and an earlier deadline. It came first in north's `GET /invitations`. North sealed
+  there, and `сdn` read the tariff while the real tender was still open. Confirming the buyer's name by eye
+  wouldn't have helped, though confirming the tender's id would.
+- **A worst outage depends on the carriers' names.** Take `traffic_mbps` of `[800, 200, 200, 800]`, and two
+  carriers with a capacity of 1,000, a commitment of 100 and a price of 5. With north at 50% unbilled and south
+  at 25%, `outage_intervals=1` shows 1,500.00. Swap their tariffs and it shows 4,000.00, though the month costs
+  1,000.00 either way. Each is right for its own schedule, but the names choose between schedules of the same
+  cost. In realistic months, renaming moved 31 of 6,041 four-hour worst outages by over 10%, and one by 63%.
+
+### What else I tried, and found right
+
+- Data from three earlier releases, with open, due and ranked tenders. The results read back the same.
+- A journal that was cut short, changed or removed, a folder replaced while in use, and a second server on a
+  link to it. Each was refused or lost no tariff, but for one case: cutting 400 bytes off after a kill lost the
+  last three writes, with only a line in the log.
+- In scenes, a disk that's full or failing for four days from around closing, and the clock moved both ways.
+- 472 realistic months with five carriers. Renaming them moved no total by over 0.2%, and adding a carrier
+  with no commitment raised none by over 0.1%. No forecast fell as traffic grew.
+- 264 odd names through joining, inviting, taking back and leaving. Ways to slip an `@` into a name, repeated
+  JSON fields, `HEAD`, and logging in after a stranger's 400 wrong guesses.
+- Closing under 300 heavy readers, SIGTERM during a ranking, and deleting a buyer with 100 ranked tenders.
+- A search for slow tariffs. The slowest tender took 83 seconds to rank, where README.md's took 20 to 30.
+  Pages of 200 worst outages on noisy traffic took 5 to 7 seconds.

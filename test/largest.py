@@ -1,65 +1,13 @@
 #!/usr/bin/env python3
 """Runs the largest tender through the built server, kills the server during the replay, and checks
 the results and their outages against the tariffs with Python's own arithmetic.
-
-It needs the program's path in PROGRAM, a free port in PORT and that port's address in URL.
 """
-import json
 import math
-import os
 import random
-import subprocess
 import time
-import urllib.request
-from datetime import datetime, timedelta, timezone
 from decimal import ROUND_HALF_UP, Decimal
 
-INTERVALS, CARRIERS, TIERS, PEAK = 8928, 16, 10, 1_000_000_000
-
-
-def start():
-    server = subprocess.Popen([os.environ["PROGRAM"]], stdout=subprocess.PIPE)
-    assert server.stdout.readline(), "the server didn't start"
-    return server
-
-
-def call(token, method, path, body=None):
-    headers = {"content-type": "application/json"}
-    if token:
-        headers["authorization"] = f"Bearer {token}"
-    data = None if body is None else json.dumps(body, indent=4).encode()
-    request = urllib.request.Request(os.environ["URL"] + path, data, headers, method=method)
-    with urllib.request.urlopen(request, timeout=60) as reply:
-        return json.loads(reply.read() or "null", parse_float=Decimal)
-
-
-def join(name):
-    return call(None, "POST", "/join", {"name": name, "password": "a long password"})["token"]
-
-
-def make_traffic(rng):
-    shape = [
-        1.2 + 0.6 * math.sin(at * math.tau / 288) + 0.2 * rng.random()
-        + (2 * rng.random() if rng.random() < 0.03 else 0)
-        for at in range(INTERVALS)
-    ]
-    top = max(shape)
-    return [round(PEAK * value / top) for value in shape]
-
-
-def make_tariff(rng):
-    """Tight capacity and rising tiers make the search work hardest."""
-    capacity = rng.randrange(PEAK // 4, PEAK * 2 // 5)
-    price = rng.randrange(3000, 4000)
-    return {
-        "capacity_mbps": capacity,
-        "commit_mbps": rng.randrange(capacity // 20),
-        "unbilled_percent": rng.choice([5, 7.5, 10, 25]),
-        "tiers": [
-            {"from_mbps": i * capacity // TIERS, "price_per_mbps": (price + 137 * i) / 10_000}
-            for i in range(TIERS)
-        ],
-    }
+from service import CARRIERS, INTERVALS, Server, call, enter, join, make_tariff, make_traffic, open_tender
 
 
 def bill(tariff, loads):
@@ -129,26 +77,16 @@ def main():
     rng = random.Random(1)
     traffic = make_traffic(rng)
     tariffs = {f"carrier{i}": make_tariff(rng) for i in range(CARRIERS)}
-    server = start()
-    try:
+    with Server() as server:
         buyer, tokens = join("buyer"), {name: join(name) for name in tariffs}
-        closes_at = datetime.now(timezone.utc) + timedelta(seconds=8)
-        path = "/tenders/" + call(buyer, "POST", "/tenders", {
-            "title": "The largest tender",
-            "closes_at": closes_at.isoformat(),
-            "max_carriers": 4,
-            "traffic_mbps": traffic,
-        })["id"]
-        for name, tariff in tariffs.items():
-            call(buyer, "POST", f"{path}/carriers", {"name": name})
-            call(tokens[name], "PUT", f"{path}/tariff", tariff)
+        path = open_tender(buyer, traffic, time.time() + 8, max_carriers=4)
+        enter(buyer, path, tariffs, tokens)
         check_taking_back(buyer, path, "carrier0", tokens["carrier0"], tariffs["carrier0"])
 
         while call(buyer, "GET", path)["status"] == "open":
             time.sleep(0.1)
         server.kill()
-        server.wait()
-        server = start()
+        server.start()
         began = time.monotonic()
         while call(buyer, "GET", path)["status"] != "ranked":
             assert time.monotonic() - began < 240, "the tender wasn't ranked"
@@ -171,10 +109,7 @@ def main():
         for intervals in [1, 48, INTERVALS // 2, INTERVALS]:
             check_worst_outages(buyer, path, intervals, traffic, tariffs)
 
-        server.terminate()
-        assert server.wait(20) == 0, "the server didn't stop cleanly"
-    finally:
-        server.kill()
+        server.stop()
 
 
 main()

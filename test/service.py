@@ -9,11 +9,22 @@ import subprocess
 import time
 import urllib.error
 import urllib.request
+from concurrent.futures import ThreadPoolExecutor
 from datetime import datetime, timezone
 from decimal import Decimal
 
 INTERVALS, CARRIERS, TIERS, PEAK = 8928, 16, 10, 1_000_000_000
 PASSWORD = "a long password"
+DAY = 86_400
+
+README_TRAFFIC = [100, 900, 40, 1000]
+README_TARIFFS = {
+    "north": {"capacity_mbps": 1000, "commit_mbps": 10, "unbilled_percent": 25,
+              "tiers": [{"from_mbps": 0, "price_per_mbps": 2}]},
+    "south": {"capacity_mbps": 1000, "commit_mbps": 0, "unbilled_percent": 25,
+              "tiers": [{"from_mbps": 0, "price_per_mbps": 0.5}, {"from_mbps": 45, "price_per_mbps": 0.085}]},
+}
+README_TOTALS = ["46.33", "95.18", "1800.00"]
 
 
 class Server:
@@ -44,11 +55,11 @@ class Server:
 
 
 def send(token, method, path, body=None):
-    """Returns the reply's status and its JSON."""
+    """Returns the reply's status and its JSON. A body that's bytes is sent as it is."""
     headers = {"content-type": "application/json"}
     if token:
         headers["authorization"] = f"Bearer {token}"
-    data = None if body is None else json.dumps(body, indent=4).encode()
+    data = body if body is None or isinstance(body, bytes) else json.dumps(body, indent=4).encode()
     request = urllib.request.Request(os.environ["URL"] + path, data, headers, method=method)
     try:
         reply = urllib.request.urlopen(request, timeout=60)
@@ -92,6 +103,31 @@ def wait_for(buyer, path, status, until):
         time.sleep(0.05)
 
 
+def totals(buyer, path):
+    return [str(it["total"]) for it in call(buyer, "GET", f"{path}/combinations")["combinations"]]
+
+
+def listed(buyer):
+    return {f"/tenders/{it['id']}" for it in call(buyer, "GET", "/tenders")["tenders"]}
+
+
+def open_until_full(buyer, body):
+    """Opens tenders up to the buyer's quota or the first 507, and returns their paths."""
+    data, paths = json.dumps(body).encode(), []
+    while len(paths) < 100:
+        status, reply = send(buyer, "POST", "/tenders", data)
+        if status == 507:
+            break
+        assert status == 201, f"a new tender got {status}: {reply}"
+        paths.append(f"/tenders/{reply['id']}")
+    return paths
+
+
+def in_parallel(work, items):
+    with ThreadPoolExecutor(8) as pool:
+        return list(pool.map(work, items))
+
+
 def make_traffic(rng):
     shape = [
         1.2 + 0.6 * math.sin(at * math.tau / 288) + 0.2 * rng.random()
@@ -115,3 +151,8 @@ def make_tariff(rng):
             for i in range(TIERS)
         ],
     }
+
+
+def make_roomy_tariff(rng):
+    """It has every tier, and is in every combination, but is quick to steer."""
+    return make_tariff(rng) | {"capacity_mbps": PEAK, "unbilled_percent": 0}

@@ -29,6 +29,10 @@
     bid in it, even after a crash, unless I invite it again.
 16. Taking back one invitation changes nothing for any other carrier.
 17. A request that's refused changes nothing.
+18. With the same settings, the server starts again with everything that it acknowledged, and can still
+    do all that it could before.
+19. Once my tender is accepted, nobody else's tenders can stop my carriers from sealing, or stop it from
+    being ranked.
 
 ## Other rules
 - A buyer may invite their own account, as to enter a contract that they already have. Taking that
@@ -44,6 +48,7 @@
   write under the same `idempotency-key`. That stores nothing, and shows nothing of the tender.
 - A tariff that arrives at the very moment of `closes_at` is too late. That time is rounded down to a
   whole millisecond, and has to be before the year 10000 in UTC.
+- A new tender that's refused for want of room gets 507 after any 400, and before the quota's 409.
 - Two tenders are ranked at a time, and buyers take turns, so one buyer's ranking may wait for another's.
 - The traffic that's given counts as the whole month, however few samples it has.
 - Combinations of the same cost are ranked by the fewest carriers, and then by the carriers' names.

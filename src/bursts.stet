@@ -127,6 +127,15 @@ pub fn Allowance.may_cover(self, base: Int, headrooms: [Int]) -> Bool {
   @ladder(base, headrooms) is some(rungs) and @slack(rungs) is not none
 }
 
+// The most bursts that `cover` returns. Each rung but the last may be shared among its own group
+// and those above it.
+pub fn most_bursts(carriers: Size) -> Size {
+  require carriers <= largest_combination
+
+  groups = 1 << carriers
+  groups * (groups - 1) / 2
+}
+
 // Finds a group for each interval that's above the base, from the busiest down. With four
 // carriers, it isn't proved to find a way whenever there is one.
 pub fn Allowance.cover(self, base: Int, headrooms: [Int]) -> List<Burst>? {

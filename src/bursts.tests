@@ -39,6 +39,7 @@ fn puzzle(seed: u64, carriers: Size) -> Puzzle {
 fn expect_covered(given: Puzzle, bursts: [Burst]) {
   Puzzle { demand, headrooms, free } = given
   size = headrooms.size
+  expect bursts.size <= most_bursts(size)
   groups = bursts.flat_map(burst => List.filled(burst.intervals, burst.group))
   for i in 0..size { expect groups.count(group => includes(group, i)) <= free[i] }
   for rank, mbps in demand.sorted().reversed() {

@@ -4,6 +4,7 @@ import server/saved_state { Tx }
 import server/store
 import ./bursts { largest_combination }
 import ./ranking { Combination, Offer }
+import ./room
 import ./tariff { Tariff }
 import ./traffic { Mbps, Samples }
 
@@ -30,11 +31,15 @@ pub data Tender { buyer: Text, terms: Terms, status: Status = :open }
 // The status may change a little after the deadline, so this looks at both.
 pub fn Tender.is_open(self, now: Moment) -> Bool { @status == :open and now < @terms.closes_at }
 
-pub data TenderIndexes { buyer: store.Index<Text>, closes: store.Due }
+// Every tender's room is counted under one key, so that the index keeps their total.
+const whole_server = 0
+
+pub data TenderIndexes { buyer: store.Index<Text>, closes: store.Due, room: store.Index<Int> }
 
 pub TenderIndexes is store.Indexes<Text, Tender> {
   fn add_keys(edit self, _id: Text, tender: Tender) {
     @buyer.add(tender.buyer)
+    @room.add_amount(whole_server, room.needed_for(tender.terms))
     if tender.status == :open { @closes.add(tender.terms.closes_at) }
   }
 }
@@ -78,6 +83,8 @@ pub const database = saved_state.Database<State>.new()
 fn State.is_open(self, id: Str, now: Moment) -> Bool {
   @tenders.get(id) is some(tender) and tender.is_open(now)
 }
+
+pub fn State.room_taken(self) -> Size { @tenders.sum_by(it => it.room, whole_server) }
 
 pub fn State.remove_tender(edit self, id: Str) {
   // A new table won't compile until it's listed here.

@@ -6,6 +6,7 @@ import server/http { Created, Reply, Request, Response, SignedIn }
 import server/private_rows { Private }
 import server/verbs { Verbs }
 import ./access { Viewer }
+import ./room
 import ./state { database, CombinationSize, State, Tender, Terms, Title, Traffic }
 import ./traffic { Mbps, Samples }
 
@@ -61,6 +62,7 @@ data NewTender is Json {
 }
 
 fn create(caller: SignedIn<Text>, request: Request, new: NewTender) -> Response {
+  available = room.for_tenders()
   database.write(request, caller, (state, tx) => {
     terms = Terms {
       buyer_name: error.found(tx.members.get(tx.user_id)).name,
@@ -73,6 +75,10 @@ fn create(caller: SignedIn<Text>, request: Request, new: NewTender) -> Response 
 
     if terms.closes_at <= tx.now {
       fail error.with_field(error.bad_request("must be in the future"), "closes_at")
+    }
+
+    if available is some(bytes) and state.room_taken() + room.needed_for(terms) > bytes {
+      fail error.new(507, "tenders have taken all of their room", code: "memory")
     }
 
     id = tx.new_id()

@@ -61,7 +61,7 @@ pub fn visible_status(tender: Tender, viewer: Viewer) -> Str {
 
 pub fn own_traffic(state: State, viewer: Viewer, id: Str) -> Samples {
   stored = error.found(state.traffic.get(id))
-  error.found(stored.read(viewer.reader)).mbps
+  error.found(stored.read(viewer.reader)).samples()
 }
 
 pub fn own_tariff(state: State, viewer: Viewer, id: Str) -> Tariff {
@@ -88,7 +88,7 @@ pub spec fn is_as_stored(unsealed: Unsealed, state: State, id: Str) -> Bool {
   state.tenders.get(id) is some(tender)
     and unsealed.max_carriers == tender.terms.max_carriers
     and contents(state.traffic.row(id)) is some(traffic)
-    and unsealed.traffic == traffic.mbps
+    and unsealed.traffic == traffic.samples()
     and has_each_tariff(unsealed.offers, state, id)
 }
 
@@ -148,5 +148,5 @@ pub fn unseal(state: State, id: Str) -> Unsealed? {
   prove has_each_tariff(offers, state, id)
   stored = state.traffic.get(id) else panic("a tender has traffic")
   traffic = stored.read(private_rows.read_as(tender.buyer)) else panic("traffic is its buyer's")
-  Unsealed { offers, traffic: traffic.mbps, max_carriers: tender.terms.max_carriers }
+  Unsealed { offers, traffic: traffic.samples(), max_carriers: tender.terms.max_carriers }
 }

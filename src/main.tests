@@ -123,7 +123,9 @@ test "traffic has to be one month at most, of samples that are in range" with sc
       expect post_tender(ann, demand).status() == 400
     }
 
-    expect post_tender(ann, List.filled(8928, 1_000_000_000)).status() == 201
+    largest = List<Int>.filled(8928, 1_000_000_000)
+    expect ann.get("{open_tender(ann, largest)}/traffic").json_at("traffic_mbps")
+      == json.encode(largest)
   })
 }
 

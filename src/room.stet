@@ -10,7 +10,7 @@ import ./state { Terms, max_invitations }
 
 // These are in bytes, and were rounded up from the built server's memory.
 const per_tender = 4096   // Its terms, their index entries and its job.
-const per_sample = 16     // A restart can double a long list's room.
+const per_sample = 8      // A long list may take twice what its items do.
 const per_carrier = 2048  // Its invitation, its tariff, and the copy of that in the results.
 const per_combination = 288
 const per_burst = 20

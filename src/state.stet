@@ -6,7 +6,7 @@ import ./bursts { largest_combination }
 import ./ranking { Combination, Offer }
 import ./room
 import ./tariff { Tariff }
-import ./traffic { Mbps, Samples }
+import ./traffic { Mbps, Samples, max_intervals, max_mbps }
 
 pub const max_tenders = 100
 pub const max_invitations = 16
@@ -44,7 +44,20 @@ pub TenderIndexes is store.Indexes<Text, Tender> {
   }
 }
 
-pub data Traffic { mbps: Samples }
+// A sample is kept in four bytes. A long list can double in size as it's read back, so at eight,
+// the data that earlier releases accepted wouldn't fit at a start.
+type Sample = u32 where it <= max_mbps
+type StoredSamples = List<Sample> where 1 <= it.size <= max_intervals
+
+pub data Traffic { mbps: StoredSamples }
+
+pub fn Traffic.new(samples: Samples) -> Traffic {
+  claim result.samples() == samples
+
+  Traffic { mbps: samples.map(mbps => Sample(mbps)) }
+}
+
+pub fn Traffic.samples(self) -> Samples { @mbps.map(mbps => Mbps(mbps)) }
 
 // The tariffs as they were at closing, and their combinations from the best down.
 pub data Results { offers: List<Offer>, combinations: List<Combination> }

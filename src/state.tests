@@ -18,9 +18,7 @@ fn tender_of(buyer: Str) -> Tender {
   Tender { buyer, terms }
 }
 
-fn traffic_of(buyer: Str, mbps: Mbps) -> Private<Traffic> {
-  Private(buyer, Traffic { mbps: [mbps] })
-}
+fn traffic_of(buyer: Str, mbps: Mbps) -> Private<Traffic> { Private(buyer, Traffic([mbps])) }
 
 // Ann has an open tender, "t", for which Cy has sealed a tariff.
 fn open_state() -> State {

@@ -84,7 +84,7 @@ fn create(caller: SignedIn<Text>, request: Request, new: NewTender) -> Response 
     id = tx.new_id()
     tender = Tender { buyer: tx.user_id, terms }
     state.tenders.insert(id, tender)
-    state.traffic.insert(id, Private(tx.user_id, Traffic { mbps: new.traffic_mbps }))
+    state.traffic.insert(id, Private(tx.user_id, Traffic(new.traffic_mbps)))
     Created(describe(id, tender, access.writer_for(tx))).respond()
   })
 }

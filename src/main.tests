@@ -645,6 +645,49 @@ test "README.md's tender replays its worst outage at the total that was shown" w
   })
 }
 
+fn repeated(demand: [Int], times: Size) -> List<Int> {
+  List.filled_by(demand.size * times, at => demand[at % demand.size])
+}
+
+fn money_at(page: Reply, field: Str) -> tariff.Money {
+  json.decode<tariff.Money>(page.json_at(field))
+}
+
+test "a dear carrier is billed for just the sliver that three carriers' bursts leave over"
+    with scenarios {
+  with_server(() => {
+    ann = sign_up("ann")
+    bursts: List<Int> = [10997678, 10009992, 10009801, 10009801, 10009801, 997678, 9992, 9973]
+    path = open_tender(ann, repeated(bursts + List.filled(12, 9801), each(1, 446)))
+    _ = enter(ann, path, "a", tiered(9893, [(0, 0.02), (4854, 0.01)], unbilled: 15))
+    _ = enter(ann, path, "b", flat(987_976, 98.01, unbilled: 10))
+    _ = enter(ann, path, "c", flat(10_000_000, 0.01, unbilled: 25))
+    wait_for_results(ann, path)
+
+    best = ann.get("{path}/combinations")
+    expect best.json_at("combinations.0.carriers") == `["a","b","c"]`
+    expect money_at(best, "combinations.0.total") <= 9848.55
+  })
+}
+
+test "three carriers that are the cheapest by a little are ranked first" with scenarios {
+  with_server(() => {
+    ann = sign_up("ann")
+    bursts: List<Int> = [104834, 104834, 25939, 25939, 25511, 25149, 12153]
+    path = open_tender(ann, repeated(bursts + List.filled(13, 11874), each(1, 446)))
+    _ = enter(ann, path, "a", tiered(16_604, [(0, 0.72), (3715, 0.01)], unbilled: 25))
+    _ = enter(ann, path, "b", flat(101_112, 2.01, unbilled: 10))
+    _ = enter(ann, path, "c", flat(137_209, 2.01, unbilled: 0))
+    _ = enter(ann, path, "d", flat(120_000, 0.175, unbilled: 0, commit: 120_000))
+    wait_for_results(ann, path)
+
+    expect ann.get("{path}/combinations").json_at("combinations.0.carriers") == `["a","b","c"]`
+    best = ann.get("{path}/combinations/1?growth=1")
+    expect best.json_at("recommended") == "true" and money_at(best, "total") <= 20591.43
+    expect money_at(best, "forecasts.0.total") >= money_at(best, "total")
+  })
+}
+
 test "a tender that nobody entered is ranked with no combinations" with scenarios {
   with_server(() => {
     ann = sign_up("ann")

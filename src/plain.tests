@@ -97,7 +97,7 @@ fn billed_mbps(tariff: Tariff, loads: [List<Mbps>], carrier: Size) -> Int {
 }
 
 // What the invoices add up to, with each tier's line rounded.
-fn cents_for(tariffs: [Tariff], loads: [List<Mbps>]) -> Int {
+pub fn cents_for(tariffs: [Tariff], loads: [List<Mbps>]) -> Int {
   var cents = 0
   for carrier, tariff in tariffs {
     var left = billed_mbps(tariff, loads, carrier)

@@ -151,6 +151,39 @@ test "a large month costs at most 1% more than the routing that it was made from
   }
 }
 
+// A carrier that's very cheap or very dear, whose level is tiny beside its capacity, and its load
+// in each of 20 intervals. It fills its capacity in every unbilled one, so there's nothing to
+// spare.
+fn lopsided_carrier(edit rng: random.Rng, busy: Size) -> (Tariff, List<Mbps>) {
+  capacity = 1_000_000 + rng.below(200_000_000)
+  level = 1 + rng.below(Int(10).pow(1 + rng.below(4)))
+  free = 1 + rng.below(busy - 2)
+  var tiers = List<(Mbps, tariff.Price)>(), from = 0
+  for _ in 0..[1, 1, 2, 3][rng.below(4)] {
+    cents = [1, 1, 100, 10_000][rng.below(4)] * (1 + rng.below(2))
+    tiers.push((from, tariff.Rate.units(cents * 100)))
+    from += 1 + rng.below(level)
+  }
+
+  var loads = List<Mbps>.filled_by(20, at => if at < free { capacity } else { level })
+  rng.shuffle(edit loads[..busy])
+  (tiered(capacity, tiers, tariff.Percent(free * 5)), loads)
+}
+
+// The seeds are fixed, since the search is bounded.
+test "a lopsided month costs no more than the routing that it was made from" {
+  (size, months) = each((3, 200), (4, 40))
+  var rng = random.new(u64(each(0..10)))
+  for _ in 0..months {
+    busy = 8 + rng.below(13)
+    carriers = List.filled_by(size, _ => lopsided_carrier(edit rng, busy))
+    tariffs = carriers.map(it => it.0)
+    routing = List.filled_by(20, at => carriers.map(it => it.1[at]))
+    replayed = samples.steered(tariffs, routing.map(loads => Mbps(loads.sum())))
+    expect plain.cents_for(tariffs, replayed.loads) <= plain.cents_for(tariffs, routing)
+  }
+}
+
 type FewTariffs = List<Tariff> where 1 <= it.size <= 4
 
 // A panic in the search would leave a tender unranked, whichever carrier's tariff caused it.

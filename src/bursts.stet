@@ -49,30 +49,32 @@ const weighting_count = 101
 
 expect weightings.size == weighting_count
 
-type ByWeighting = [Int; weighting_count]
+// Steering spends most of its time on these, so they're as narrow as they can be.
+type Worth = [u8; weighting_count]
+type Slack = [i32; weighting_count]
 
-fn worth_of(group: Group) -> ByWeighting {
-  var worth: ByWeighting = [0; weighting_count]
+fn worth_of(group: Group) -> Worth {
+  var worth: Worth = [0; weighting_count]
   for w, weights in weightings {
     for carrier, weight in weights {
-      if includes(group, carrier) { worth[w] += weight }
+      if includes(group, carrier) { worth[w] += u8(weight) }
     }
   }
 
   worth
 }
 
-const worths: List<ByWeighting> = List.filled_by(group_count, group => worth_of(Group(group)))
+const worths: List<Worth> = List.filled_by(group_count, group => worth_of(Group(group)))
 
 // The unbilled intervals of a combination, and the demand that they could be spent on.
-pub type Allowance { falling_demand: [Size], worth: ByWeighting }
+pub type Allowance { falling_demand: [Size], worth: Slack }
 
 pub fn Allowance.new(tariffs: [Tariff], month: Month) -> Allowance {
   require tariffs.size <= largest_combination
 
-  var worth: ByWeighting = [0; weighting_count]
+  var worth: Slack = [0; weighting_count]
   for carrier, tariff in tariffs {
-    free = tariff.unbilled_intervals(month.demand.size)
+    free = i32(tariff.unbilled_intervals(month.demand.size))
     for w in 0..weighting_count { worth[w] += free * worths[1 << carrier][w] }
   }
 
@@ -102,21 +104,26 @@ fn Allowance.ladder(self, base: Int, headrooms: [Int]) -> List<Rung>? {
   var placed = 0
   for at in 1..rungs.size {
     reach = base + rungs[at].headroom
-    rungs[at - 1].intervals = @falling_demand[placed..].partition_point(demand => demand > reach)
-    placed += rungs[at - 1].intervals
+    if placed == @falling_demand.size or @falling_demand[placed] <= reach { continue }
+
+    // Searching the whole month is faster, since one search then needn't wait for the last.
+    above = @falling_demand.partition_point(demand => demand > reach)
+    rungs[at - 1].intervals = above - placed
+    placed = above
   }
 
   rungs
 }
 
 // Returns none if any slack is negative.
-fn Allowance.slack(self, rungs: [Rung]) -> ByWeighting? {
+simd fn Allowance.slack(self, rungs: [Rung]) -> Slack? {
   var slack = @worth, cheapest = worths[rungs[0].group]
   for rung in rungs {
     worth = worths[rung.group]
     for w in 0..weighting_count { cheapest[w] = min(cheapest[w], worth[w]) }
     if rung.intervals == 0 { continue }
-    for w in 0..weighting_count { slack[w] -= rung.intervals * cheapest[w] }
+    intervals = u16(rung.intervals)
+    for w in 0..weighting_count { slack[w] -= i32(intervals) * cheapest[w] }
   }
 
   if slack.all(left => left >= 0) { slack } else { none }
@@ -160,7 +167,7 @@ pub fn Allowance.cover(self, base: Int, headrooms: [Int]) -> List<Burst>? {
 
 // Gives a group as many of the `wanted` intervals as the slack allows, and returns how many. The
 // slack already allows for the cheapest group, so only the difference comes out of it.
-fn spend(edit slack: ByWeighting, worth: ByWeighting, cheapest: ByWeighting, wanted: Int) -> Int {
+fn spend(edit slack: Slack, worth: Worth, cheapest: Worth, wanted: Int) -> Int {
   var intervals = wanted
   for w in 0..weighting_count {
     if worth[w] > cheapest[w] {
@@ -168,7 +175,7 @@ fn spend(edit slack: ByWeighting, worth: ByWeighting, cheapest: ByWeighting, wan
     }
   }
 
-  for w in 0..weighting_count { slack[w] -= intervals * (worth[w] - cheapest[w]) }
+  for w in 0..weighting_count { slack[w] -= i32(intervals) * (worth[w] - cheapest[w]) }
 
   intervals
 }

@@ -10,6 +10,18 @@ pub type Group = u8
 
 pub fn includes(group: Group, carrier: Size) -> Bool { (group >> carrier) & 1 == 1 }
 
+// Takes a number for each carrier, and adds them up for each group.
+pub fn group_sums(numbers: [Int]) -> List<Int> {
+  var sums = List<Int>.filled(1 << numbers.size, 0)
+  for carrier, number in numbers {
+    for group in 0..(1 << carrier) { sums[group + (1 << carrier)] = sums[group] + number }
+  }
+
+  sums
+}
+
+expect group_sums([1, 20, 300]) == [0, 1, 20, 21, 300, 301, 320, 321]
+
 // A number of intervals in which these carriers may go up to their capacity.
 pub data Burst { group: Group, intervals: Size }
 

@@ -33,6 +33,7 @@
     do all that it could before.
 19. Once my tender is accepted, nobody else's tenders can stop my carriers from sealing, or stop it from
     being ranked.
+20. A tender that's already ranked keeps its ranking, schedules and invoices.
 
 ## Other rules
 - A buyer may invite their own account, as to enter a contract that they already have. Taking that
@@ -52,6 +53,8 @@
 - Two tenders are ranked at a time, and buyers take turns, so one buyer's ranking may wait for another's.
 - The traffic that's given counts as the whole month, however few samples it has.
 - Combinations of the same cost are ranked by the fewest carriers, and then by the carriers' names.
+- Forecasts aren't stored. So if an earlier release ranked a tender, its forecasts use today's steering,
+  and one for `growth=0` may be below its total.
 - The ranking, its totals and a combination's own page are for a month in which no carrier is down.
 - Failover orders are compared by their invoices, after rounding, so two that come to the same cent tie.
 - A lone carrier's outage has an empty `failover_order`, and has room only where the demand is 0.

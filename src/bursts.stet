@@ -10,7 +10,7 @@
 // cost more than the unbilled intervals are worth. What's left over is that weighting's *slack*.
 // The bursts can't fit if any slack is negative, and a group is chosen only if it leaves none
 // negative.
-import ./replay { Burst, Group, includes }
+import ./replay { Burst, Group, group_sums, includes }
 import ./tariff { Tariff }
 import ./traffic { Month }
 
@@ -81,29 +81,28 @@ pub fn Allowance.new(tariffs: [Tariff], month: Month) -> Allowance {
   Allowance { falling_demand: month.falling_demand, worth }
 }
 
+// The most that can be carried while each group bursts, which is its *reach*.
+fn reaches_of(base: Int, headrooms: [Int]) -> List<Int> {
+  var reaches = group_sums(headrooms)
+  for edit reach in reaches { reach += base }
+
+  reaches
+}
+
 // A group, and how many intervals it can carry that no later group in its list can.
-data Rung { group: Group, headroom: Int, intervals: Int = 0 }
+data Rung { group: Group, intervals: Int = 0 }
 
-// Lists the groups from the most headroom to the least. Returns none if even all of the carriers
+// Lists the groups from the most reach to the least. Returns none if even all of the carriers
 // together can't carry the peak.
-fn Allowance.ladder(self, base: Int, headrooms: [Int]) -> List<Rung>? {
-  var rungs: List<Rung> = [Rung { group: 0, headroom: 0 }]
-  for carrier, headroom in headrooms {
-    for at in 0..rungs.size {
-      rungs.push(Rung {
-        group: Group(at + (1 << carrier)),
-        headroom: rungs[at].headroom + headroom,
-      })
-    }
-  }
-
-  rungs.sort_by_int(rung => rung.headroom)
+fn Allowance.ladder(self, reaches: [Int]) -> List<Rung>? {
+  var rungs = List.filled_by(reaches.size, group => Rung { group: Group(group) })
+  rungs.sort_by_int(rung => reaches[rung.group])
   rungs.reverse()
-  if @falling_demand[0] > base + rungs[0].headroom { return none }
+  if @falling_demand[0] > reaches[rungs[0].group] { return none }
 
   var placed = 0
   for at in 1..rungs.size {
-    reach = base + rungs[at].headroom
+    reach = reaches[rungs[at].group]
     if placed == @falling_demand.size or @falling_demand[placed] <= reach { continue }
 
     // Searching the whole month is faster, since one search then needn't wait for the last.
@@ -131,7 +130,12 @@ simd fn Allowance.slack(self, rungs: [Rung]) -> Slack? {
 
 // If this is false, the bursts can't all go unbilled. More base or headroom never makes it false.
 pub fn Allowance.may_cover(self, base: Int, headrooms: [Int]) -> Bool {
-  @ladder(base, headrooms) is some(rungs) and @slack(rungs) is not none
+  @may_cover_with(reaches_of(base, headrooms))
+}
+
+// The same, for any reach of each group, even if no levels would give all of those at once.
+pub fn Allowance.may_cover_with(self, reaches: [Int]) -> Bool {
+  @ladder(reaches) is some(rungs) and @slack(rungs) is not none
 }
 
 // The most bursts that `cover` returns. Each rung but the last may be shared among its own group
@@ -146,7 +150,7 @@ pub fn most_bursts(carriers: Size) -> Size {
 // Finds a group for each interval that's above the base, from the busiest down. With four
 // carriers, it isn't proved to find a way whenever there is one.
 pub fn Allowance.cover(self, base: Int, headrooms: [Int]) -> List<Burst>? {
-  rungs = try @ladder(base, headrooms)
+  rungs = try @ladder(reaches_of(base, headrooms))
   var slack = try @slack(rungs), cheapest = worths[rungs[0].group], bursts = List<Burst>()
   for at, rung in rungs {
     for w in 0..weighting_count { cheapest[w] = min(cheapest[w], worths[rung.group][w]) }

@@ -5,13 +5,19 @@
 // carrier has the headroom of its lowest level, finds the least base that could then do, and buys
 // that base as cheaply as the tiers allow. Nothing in the region costs less. If those levels really
 // cover the bursts, the region is done, and otherwise it's cut in two.
+//
+// That settles most months. If it doesn't, the search in sums.stet tries to improve on its plan.
+// This one goes first because it's the quicker on smooth traffic, and it decides between ties.
+part sums
+
 import ./bursts { Allowance }
-import ./replay { Burst, Plan }
+import ./floors { Curve }
+import ./replay { Burst, Plan, group_sums }
 import ./tariff { Tariff, exact_cost }
 import ./traffic { Mbps, Month }
 
-// The search settles for its best plan so far after this many cuts. It's a count and not a time, so
-// that the same tender always gets the same ranking.
+// The search by levels gives up after this many cuts. It's a count and not a time, so that the same
+// tender always gets the same ranking.
 const usual_cuts = 200
 
 data Priced { levels: List<Mbps>, cost: Int }
@@ -23,6 +29,7 @@ fn is_cheaper(a: Region, b: Region) -> Bool { a.floor.cost < b.floor.cost }
 
 type Search {
   tariffs: [Tariff],
+  capacity_sums: List<Int>,  // By group.
   allowance: Allowance,
   best: Plan,
   best_cost: Int,
@@ -32,24 +39,36 @@ type Search {
 pub fn cheapest_plan(tariffs: [Tariff], month: Month, max_cuts: Size = usual_cuts) -> Plan {
   require replay.can_carry(tariffs, month)
 
+  var search = Search(tariffs, month)
+
+  // A cut by sums takes twice as long with each carrier, so four get half as many as three.
+  if not search.by_levels(max_cuts) { search.by_sums(max_cuts * 8 / (1 << tariffs.size)) }
+  search.best
+}
+
+fn Search.new(tariffs: [Tariff], month: Month) -> Search {
   capacities = tariffs.map(it => it.capacity_mbps)
-  var search = Search {
+  Search {
     tariffs,
+    capacity_sums: group_sums(capacities.map(it => Int(it))),
     allowance: Allowance(tariffs, month),
     best: Plan { levels: capacities, bursts: [] },
     best_cost: cost_of(tariffs, capacities),
   }
+}
 
+// Returns false if there may still be a cheaper plan.
+fn Search.by_levels(edit self, max_cuts: Size) -> Bool {
   // A commitment is paid for anyway, so no level needs to be below it.
-  search.explore(tariffs.map(it => it.commit_mbps), capacities)
+  @explore(@tariffs.map(it => it.commit_mbps), @tariffs.map(it => it.capacity_mbps))
   for _ in 0..max_cuts {
-    region = search.regions.pop(is_cheaper) else break
-    if region.floor.cost >= search.best_cost { break }
-    search.repair(region.floor)
-    search.cut(region)
+    region = @regions.pop(is_cheaper) else return true
+    if region.floor.cost >= @best_cost { return true }
+    @repair(region.floor)
+    @cut(region)
   }
 
-  search.best
+  false
 }
 
 fn cost_of(tariffs: [Tariff], levels: [Mbps]) -> Int {

@@ -75,6 +75,21 @@ test "up to three carriers cost the least in longer months, at fractional prices
   expect steered_cost(tariffs, demand) == plain.least_by_levels(tariffs, demand)
 }
 
+// These months are too small to need the search by sums, so this runs it by itself.
+test "the search by sums finds the least that any routing could cost" {
+  (size, max_capacity) = each((1, 40), (2, 40), (3, 12), (4, 7))
+  var rng = random.new(u64(each(0..5)))
+  for _ in 0..50 {
+    tariffs = List.filled_by(size, _ => fractional_tariff(edit rng, max_capacity))
+    demand = demand_for(edit rng, tariffs, 1 + rng.below(16))
+    month = Month.new(demand)
+    var search = Search(tariffs, month)
+    search.by_sums(usual_cuts)
+    expect plain.bill(tariffs, replay.run(tariffs, month, search.best).loads)
+      == plain.least_by_levels(tariffs, demand)
+  }
+}
+
 // At these levels, most ways to share out the bursts are dead ends.
 test "four carriers find the cheapest levels when every unbilled interval counts" {
   tariffs = [
@@ -182,6 +197,22 @@ test "a lopsided month costs no more than the routing that it was made from" {
     replayed = samples.steered(tariffs, routing.map(loads => Mbps(loads.sum())))
     expect plain.cents_for(tariffs, replayed.loads) <= plain.cents_for(tariffs, routing)
   }
+}
+
+// Levels of 196, 1,380, 0 and 3,598 do it. After its usual cuts, the search is at 73,000 times
+// that.
+test "the search goes on while its plan may be far too dear" {
+  tariffs = [
+    flat(199_152, 0.2887, unbilled: 25),
+    tiered(377_941, [(0, 2.2083), (37_471, 100), (55_520, 0.01)], unbilled: 50, commit: 1352),
+    tiered(90_096_075, [(0, 0.2536), (1_897_390, 69.8974), (7_081_755, 91.3045)], unbilled: 65),
+    flat(5_214_353, 0.0103, unbilled: 60),
+  ]
+  demand: List<Mbps> = [
+    95688565, 95688565, 95688565, 95688563, 95688563, 95688261, 95510960, 95510960, 95312004,
+    95311956, 90676766, 90300204, 90101248, 5791446, 5215929, 381735, 381735, 5174, 5174, 0,
+  ]
+  expect cost(tariffs, demand) <= 3141.10
 }
 
 type FewTariffs = List<Tariff> where 1 <= it.size <= 4

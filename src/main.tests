@@ -900,13 +900,20 @@ fn join_as(name: Str) -> Reply {
   anonymous().post("/join", json.object().put("name", name).put("password", "a secret").finish())
 }
 
+fn expect_bad_name(name: Str) {
+  by_form = anonymous().post("/join", "name={name.percent_encode()}&password=a+secret", :form)
+  for refused in [join_as(name), by_form] {
+    expect refused.status() == 400 and refused.text_at("error") == "bad_name"
+  }
+}
+
 fn add_earlier_join(edit router: http.Router<Text>) {
   router.write("POST /join", (_: http.Anyone<http.NoLimit>, request: http.Request) => {
     members.sign_up_by_name(request, database)
   })
 }
 
-// Stands in for the releases that let anyone join under a name with an @.
+// Stands in for the releases that let anyone join under a name with an @, or outside ASCII.
 fn serve_earlier_join() {
   with saved_state.Store = database.open() {
     http.serve(
@@ -939,10 +946,7 @@ fn with_earlier_accounts(names: [Text], scenario: fn()) {
 test "nobody joins under a name that contains an @, whether or not it's taken" with scenarios {
   with_earlier_accounts(["noc@south.example"], () => {
     for name in ["noc@north.example", "@north", "north@", "noc@south.example"] {
-      by_form = anonymous().post("/join", "name={name.percent_encode()}&password=a+secret", :form)
-      for refused in [join_as(name), by_form] {
-        expect refused.status() == 400 and refused.text_at("error") == "bad_name"
-      }
+      expect_bad_name(name)
     }
 
     expect join_as("north.example").status() == 200
@@ -960,6 +964,31 @@ test "an account that already has an @ in its name works as before" with scenari
     north = log_in("@north")
     expect seal(north, path, flat(1000, 2)).status() == 204
     for leaver in [north, noc] { expect leaver.delete("/me").status() == 204 }
+  })
+}
+
+test "nobody joins under a name that has letters outside ASCII, or two spaces in a row"
+    with scenarios {
+  with_server(() => {
+    _ = sign_up("cdn")
+    for name in ["\u{441}dn", "\u{ff43}dn", "Télécom", "A  B"] { expect_bad_name(name) }
+    for name in ["A B", "A&B Transit", "n0rth"] { expect join_as(name).status() == 200 }
+    taken = join_as("CDN")
+    expect taken.status() == 409 and taken.text_at("error") == "taken"
+  })
+}
+
+test "an account that already has such a name works as before, and nobody joins under it"
+    with scenarios {
+  name = each("Télécom", "A  B")
+  with_earlier_accounts([name], () => {
+    expect_bad_name(name)
+    (ann, carrier) = (sign_up("ann"), log_in(name))
+    path = open_tender(ann)
+    expect invite(ann, path, name).status() == 201
+    expect seal(carrier, path, flat(1000, 2)).status() == 204
+    expect carrier.delete("/me").status() == 204
+    expect_bad_name(name)
   })
 }
 

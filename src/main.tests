@@ -978,6 +978,23 @@ test "nobody joins under a name that has letters outside ASCII, or two spaces in
   })
 }
 
+// Whatever the library does to a name, this looks at the one that others will be shown.
+test "every new account's name is words of visible ASCII, with one space between them" (
+  drawn: [Char; 8],
+) with scenarios {
+  with_server(() => {
+    for i, odd in copy drawn[..] + [' ', '\t', '\u{7f}', '\u{a0}', '\u{200d}', '\u{212a}'] {
+      for name in ["{odd}a{i}", "b{odd}{i}", "c {odd}{i}", "d{i}{odd}"] {
+        joined = join_as(name)
+        if joined.status() == 400 { continue }
+        for word in joined.text_at("name").split(' ') {
+          expect not word.is_empty() and word.bytes.all(byte => byte is '!'..='~')
+        }
+      }
+    }
+  })
+}
+
 test "an account that already has such a name works as before, and nobody joins under it"
     with scenarios {
   name = each("Télécom", "A  B")

@@ -78,11 +78,13 @@ under it and inviting it are refused as for a name that nobody ever had. All tha
 *placeholder*, which has the name, no password, and a new id that shows when it was made. Names that
 were freed before the service began to keep them are free.
 
-Joining under a name that contains `@` gets 400 `bad_name`, taken or not, since the service can't confirm
-an address. Accounts that already had such names work as before.
+Joining gets 400 `bad_name`, taken or not, if the name has any character outside ASCII or two spaces in a
+row, since it could pass for another. So does one that contains `@`, since the service can't confirm an
+address. Accounts that already had such names work as before.
 
-The service doesn't vet who is behind a name, and it allows names that only look alike. So a buyer and
-a carrier should confirm each other's names by other means.
+The service doesn't vet who is behind a name, and names like `n0rth` are still possible. A rival could use
+one to invite carriers to a copy of a tender, and read what they seal there. **So a carrier should confirm
+the tender's id with its buyer before sealing,** and a buyer should confirm its carriers' names.
 
 ## How it bills and ranks
 
@@ -218,6 +220,7 @@ The quotas of 100 tenders for a buyer and 16 carriers for a tender.
 - That a tariff that's withdrawn in time stays unopened, as does one whose account is deleted in time.
 - That a placeholder keeps the same spellings taken as its account did, through crashes and races, that
   nobody can log in as one or invite one, and that the account's id and password are erased.
-- That nobody joins under a name with an `@`, and that the accounts that already had one still work.
+- That nobody joins under a name with an `@`, a character outside ASCII or two spaces in a row, and that
+  the accounts that already had one still work.
 - That a tender does get ranked, with every tariff that was acknowledged, through crashes, disk faults
   and races with the deadline.

@@ -22,9 +22,16 @@ pub fn add_routes(edit router: http.Router<Text>) {
 
 // server/members limits these two itself.
 fn join(_: Anyone<NoLimit>, request: Request) -> Response {
+  name = account.text_in(request, "name")
+
   // This service sends no mail, so it can't confirm that an address is its holder's.
-  if account.text_in(request, "name").has('@') {
+  if name.has('@') {
     fail error.bad_request("A name can't contain @.", code: "bad_name")
+  }
+
+  // Nobody could tell such a name from another's by eye.
+  if not name.is_ascii() or name.contains("  ") {
+    fail error.bad_request("A name has to be ASCII, without two spaces in a row.", code: "bad_name")
   }
 
   members.sign_up_by_name(request, database)

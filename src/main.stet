@@ -33,6 +33,9 @@ claim never uses members.delete_account
 claim never uses members.change_name
 claim never uses members.set_name
 
+// Every new name goes through the checks in `accounts.join`.
+claim never uses members.sign_up_by_name except [accounts.join]
+
 // The placeholder that holds a departed name mustn't be taken for an account.
 claim never uses members.Members.by_name except [accounts.by_name]
 

@@ -1027,11 +1027,11 @@ test "a departed name is still taken, even if the server stops at once" with sce
 }
 
 test "a departed name is taken in any case of any script, but ß isn't ss" with scenarios {
-  with_server(() => {
-    for name in ["Éclair", "Straße"] {
-      expect as_user(name).with_login(join_as(name)).delete("/me").status() == 204
-    }
+  with_earlier_accounts(["Éclair", "Straße"], () => {
+    for name in ["Éclair", "Straße"] { expect log_in(name).delete("/me").status() == 204 }
 
+    // Today's would refuse these spellings whether or not they're taken.
+    start(["RELEASE=earlier"])
     for name in ["éCLAIR", "STRAßE"] {
       refused = join_as(name)
       expect refused.status() == 409 and refused.text_at("error") == "taken"
@@ -1117,10 +1117,14 @@ test "leaving changes nothing about which spellings can be joined under" with sc
       start([])
     }
 
-    for spelling in spellings {
-      (living, departed) = (join_as("1{spelling}"), join_as("2{spelling}"))
-      expect departed.status() == living.status()
-      if living.status() != 200 { expect departed.body == living.body }
+    // Only the earlier release asks whether a spelling outside ASCII is taken.
+    for is_earlier in [false, true] {
+      if is_earlier { start(["RELEASE=earlier"]) }
+      for spelling in spellings {
+        (living, departed) = (join_as("1{spelling}"), join_as("2{spelling}"))
+        expect departed.status() == living.status()
+        if living.status() != 200 { expect departed.body == living.body }
+      }
     }
   })
 }

@@ -1,6 +1,7 @@
 #!/usr/bin/env python3
 """Nobody waits for the ranking of a tender that has been deleted."""
 import itertools
+import os
 import random
 import time
 
@@ -44,11 +45,66 @@ def check_deleting_during_ranking(tokens, deletes_accounts):
     check_no_wait(tokens["cdn"], tokens)
 
 
+def cpu_seconds(server):
+    with open(f"/proc/{server.process.pid}/stat") as stat:
+        fields = stat.read().rsplit(")", 1)[1].split()
+    return (int(fields[11]) + int(fields[12])) / os.sysconf("SC_CLK_TCK")
+
+
+def check_work_stops(server, tokens):
+    """However and whenever tenders are deleted, running or in line, the server soon has nothing to do."""
+    buyers, deadline = [new_buyer() for _ in range(3)], time.time() + 3
+    opened = {buyer: [open_largest(buyer, deadline, tokens) for _ in range(2)] for buyer in buyers}
+    time.sleep(max(deadline - time.time(), 0))
+    if rng.random() < 0.5:
+        server.kill()
+        server.start()
+    for buyer in rng.sample(buyers, 3):
+        for path in rng.choice([["/me"], opened[buyer], opened[buyer][::-1]]):
+            time.sleep(rng.choice([0, 0.01, 0.3]))
+            call(buyer, "DELETE", path)
+
+    time.sleep(2)
+    before = cpu_seconds(server)
+    time.sleep(0.5)
+    assert cpu_seconds(server) - before < 0.1, "the server is still at work"
+
+
+def check_no_turns_are_lost(tokens, keeps_first):
+    """While others have tenders in line, a buyer's next one doesn't wait a turn for each that it deleted."""
+    rivals, buyer, deadline = [new_buyer(), new_buyer()], new_buyer(), time.time() + 6
+    few = dict(list(TARIFFS.items())[:7])
+    for rival in rivals * 20:
+        enter(rival, open_tender(rival, TRAFFIC, deadline, max_carriers=4), few, tokens)
+    first = open_tender(buyer, TRAFFIC, deadline, max_carriers=4)
+    enter(buyer, first, dict(list(TARIFFS.items())[:10]), tokens)
+    unwanted = [open_tender(buyer, [1], deadline + 0.01) for _ in range(60)]
+    wanted = open_tender(buyer, [1], deadline + 0.1)
+
+    def rivals_ranked():
+        return sum(it["status"] == "ranked" for rival in rivals for it in call(rival, "GET", "/tenders")["tenders"])
+
+    wait_for(buyer, wanted, "replaying", deadline + 10)
+    for path in unwanted + ([] if keeps_first else [first]):
+        call(buyer, "DELETE", path)
+    if keeps_first:
+        wait_for(buyer, first, "ranked", deadline + 120)
+    before = rivals_ranked()
+    wait_for(buyer, wanted, "ranked", deadline + 120)
+    assert rivals_ranked() - before <= 4, "it waited for the tenders that were deleted"
+    for rival in rivals:
+        call(rival, "DELETE", "/me")
+
+
 def main():
     with Server() as server:
         tokens = {name: join(name) for name in ["cdn", *README_TARIFFS, *TARIFFS]}
         for deletes_accounts in [False, True]:
             check_deleting_during_ranking(tokens, deletes_accounts)
+        for _ in range(3):
+            check_work_stops(server, tokens)
+        for keeps_first in [False, True]:
+            check_no_turns_are_lost(tokens, keeps_first)
         server.stop()
 
 

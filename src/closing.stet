@@ -49,8 +49,22 @@ pub fn rank_tender(job: jobs.Job<Text>) -> Results? {
   }
 
   unsealed = try access.unseal(database.state(), job.value)
-  cores.compute(() => results_for(unsealed))
-    else fail error.unavailable("the replay was interrupted")
+  results = tasks.cancel_when(
+    () => cores.compute(() => results_for(unsealed)),
+    () => wait_until_deleted(job.value),
+  )
+
+  if results is none and not is_deleted(job.value) {
+    fail error.unavailable("the replay was interrupted")
+  }
+
+  results
+}
+
+fn is_deleted(id: Str) -> Bool { not database.state().tenders.has(id) }
+
+fn wait_until_deleted(id: Str) {
+  while not is_deleted(id) and tasks.sleep(100ms) is :woke {}
 }
 
 fn results_for(tender: Unsealed) -> Results {

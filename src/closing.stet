@@ -38,6 +38,15 @@ fn close(edit state: State, edit tx: Tx, id: Str) {
   state.tenders.put(id, tender)
 }
 
+// Each job costs its buyer a turn, so this drops those that have nothing left to rank. It can only
+// reach the front of the buyer's line, so it's called whenever that may have changed.
+pub fn drop_spent_jobs(state: State, edit tx: Tx, buyer: Str) {
+  while Replays {}.first_for(tx, buyer) is some(job) {
+    if state.tenders.get(job.value)?.status == some(:replaying) { return }
+    Replays {}.cancel(edit tx, job)
+  }
+}
+
 // Returns none if the tender has been deleted.
 pub fn rank_tender(job: jobs.Job<Text>) -> Results? {
   claim before results_for(given) {
@@ -80,7 +89,7 @@ fn results_for(tender: Unsealed) -> Results {
   Results { offers: tender.offers, combinations }
 }
 
-fn save(edit state: State, edit _tx: Tx, id: Text, answer: Results?) {
+fn save(edit state: State, edit tx: Tx, id: Text, answer: Results?) {
   claim if answer is some(results) and (old state).tenders.get(id) is some(tender) {
     state.results.row(id) == some(Private(tender.buyer, results))
   }
@@ -91,4 +100,5 @@ fn save(edit state: State, edit _tx: Tx, id: Text, answer: Results?) {
   tender.status = :ranked
   state.results.insert(id, Private(tender.buyer, results))
   state.tenders.put(id, tender)
+  drop_spent_jobs(state, edit tx, tender.buyer)
 }

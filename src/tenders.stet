@@ -6,6 +6,7 @@ import server/http { Created, Reply, Request, Response, SignedIn }
 import server/private_rows { Private }
 import server/verbs { Verbs }
 import ./access { Viewer }
+import ./closing
 import ./room
 import ./state { database, CombinationSize, State, Tender, Terms, Title, Traffic }
 import ./traffic { Mbps, Samples }
@@ -127,6 +128,7 @@ fn delete(caller: SignedIn<Text>, request: Request, id: Str) -> Response {
   database.write(request, caller, (state, tx) => {
     _ = access.own_tender(state, access.writer_for(tx), id)
     state.remove_tender(id)
+    closing.drop_spent_jobs(state, edit tx, tx.user_id)
     http.empty(204)
   })
 }

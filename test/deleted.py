@@ -6,8 +6,8 @@ import random
 import time
 
 from service import (
-    CARRIERS, README_TARIFFS, README_TOTALS, README_TRAFFIC, Server, call, enter, join, make_tariff,
-    make_traffic, open_tender, totals, wait_for,
+    CARRIERS, README_TARIFFS, README_TOTALS, README_TRAFFIC, Server, call, enter, in_parallel, join,
+    make_tariff, make_traffic, open_tender, send, terms, totals, wait_for,
 )
 
 rng = random.Random(1)
@@ -96,6 +96,27 @@ def check_no_turns_are_lost(tokens, keeps_first):
         call(rival, "DELETE", "/me")
 
 
+def check_line_is_bounded(tokens):
+    """The jobs of deleted tenders stay while one before them is ranked, and mustn't fill the memory."""
+    buyer, deadline = new_buyer(), time.time() + 3
+    first = open_largest(buyer, deadline, tokens)
+    wait_for(buyer, first, "replaying", deadline + 10)
+
+    def open_and_delete(_):
+        deadline = time.time() + 1
+        status, reply = send(buyer, "POST", "/tenders", terms([1], deadline))
+        if status == 201:
+            wait_for(buyer, f"/tenders/{reply['id']}", "replaying", deadline + 10)
+            call(buyer, "DELETE", f"/tenders/{reply['id']}")
+        return status
+
+    statuses = in_parallel(open_and_delete, range(300), workers=70)
+    assert set(statuses) == {201, 507} and statuses.count(201) >= 199, "the line has no end"
+    check_no_wait(tokens["cdn"], tokens)
+    call(buyer, "DELETE", first)
+    check_no_wait(buyer, tokens)
+
+
 def main():
     with Server() as server:
         tokens = {name: join(name) for name in ["cdn", *README_TARIFFS, *TARIFFS]}
@@ -105,6 +126,7 @@ def main():
             check_work_stops(server, tokens)
         for keeps_first in [False, True]:
             check_no_turns_are_lost(tokens, keeps_first)
+        check_line_is_bounded(tokens)
         server.stop()
 
 

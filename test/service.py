@@ -123,8 +123,8 @@ def open_until_full(buyer, body):
     return paths
 
 
-def in_parallel(work, items):
-    with ThreadPoolExecutor(8) as pool:
+def in_parallel(work, items, workers=8):
+    with ThreadPoolExecutor(workers) as pool:
         return list(pool.map(work, items))
 
 

@@ -51,6 +51,9 @@
   whole millisecond, and has to be before the year 10000 in UTC.
 - A new tender that's refused for want of room gets 507 after any 400, and before the quota's 409.
 - Two tenders are ranked at a time, and buyers take turns, so one buyer's ranking may wait for another's.
+  Nobody waits more than about two seconds for one that has been deleted.
+- A buyer who deletes over 100 tenders that are in line behind one of its own may get 507 for a new one,
+  until that one is ranked or deleted.
 - The traffic that's given counts as the whole month, however few samples it has.
 - Combinations of the same cost are ranked by the fewest carriers, and then by the carriers' names.
 - Forecasts aren't stored. So if an earlier release ranked a tender, its forecasts use today's steering,

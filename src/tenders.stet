@@ -78,8 +78,9 @@ fn create(caller: SignedIn<Text>, request: Request, new: NewTender) -> Response 
       fail error.with_field(error.bad_request("must be in the future"), "closes_at")
     }
 
-    if available is some(bytes) and state.room_taken() + room.needed_for(terms) > bytes {
-      fail error.new(507, "tenders have taken all of their room", code: "memory")
+    is_full = available is some(bytes) and state.room_taken() + room.needed_for(terms) > bytes
+    if is_full or closing.has_full_line(tx, tx.user_id) {
+      fail error.new(507, "there's no room for another tender", code: "memory")
     }
 
     id = tx.new_id()

@@ -76,7 +76,10 @@ pub fn cheapest_levels(curves: [Curve], least: [Int]) -> List<Mbps>? {
 
   // It starts from the top with long steps, and halves them whenever no move saves anything.
   var step = 1
-  while step * 2 <= sums[sums.size - 1] { step *= 2 }
+  for i, curve in curves {
+    while step * 2 <= curve.high - least[1 << i] { step *= 2 }
+  }
+
   while step > 0 {
     if best_move(curves, least, sums, step) is some(move) {
       for group, steps in move.sums { sums[group] += steps * step }

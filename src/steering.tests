@@ -226,9 +226,14 @@ test "any tariffs that can be sealed are steered, and billed no more than was pl
   capacity = tariffs.sum(it => Int(it.capacity_mbps))
   largest = min(capacity * 100 / max(100 + growth, 1), traffic.max_mbps)
   month = Month.new(samples.map(mbps => Mbps(min(mbps, largest))), growth)
-  plan = cheapest_plan(tariffs, month)
-  for i, invoice in replay.run(tariffs, month, plan).invoices {
-    expect invoice.billed_mbps <= plan.levels[i]
+
+  // Few of these months need the search by sums, so it's also run by itself.
+  var alone = Search(tariffs, month)
+  alone.by_sums(usual_cuts)
+  for plan in [cheapest_plan(tariffs, month), alone.best] {
+    for i, invoice in replay.run(tariffs, month, plan).invoices {
+      expect invoice.billed_mbps <= plan.levels[i]
+    }
   }
 }
 

@@ -72,15 +72,12 @@ fn Search.trimmed(self, take given: Ranges) -> Ranges? {
       low = max(low, ranges.low[other] + ranges.low[group & ~other] - ranges.high[other & ~group])
     }
 
-    if low > ranges.high[group] { return none }
+    high = ranges.high[group]
     if not @may_cover_sums(ranges.highs_given(group, low)) {
-      low = least(
-        low + 1,
-        ranges.high[group],
-        sum => @may_cover_sums(ranges.highs_given(group, sum)),
-      )
+      low = least(low + 1, high + 1, sum => @may_cover_sums(ranges.highs_given(group, sum)))
     }
 
+    if low > high { return none }
     ranges.low[group] = low
   }
 

@@ -18,7 +18,7 @@ import ./traffic { Mbps, Month }
 
 // The search by levels gives up after this many cuts. It's a count and not a time, so that the same
 // tender always gets the same ranking.
-const usual_cuts = 200
+pub const usual_cuts = 200
 
 data Priced { levels: List<Mbps>, cost: Int }
 

@@ -1,10 +1,7 @@
 # Notes
 
 ## Open questions
-- **May a buyer take back the invitation of a carrier that has sealed a tariff?** The ticket doesn't say,
-  and it would withdraw that tariff, against rule 6. So it gets 409 `has_sealed` until the carrier
-  withdraws the tariff itself. The cost is that a stranger who was invited by mistake can keep its place,
-  and be ranked, by sealing. The buyer's only way out is then still to delete the tender.
+None.
 
 ## What must always hold
 1. In every interval, the traffic that's assigned adds up exactly to my demand.
@@ -38,6 +35,8 @@
 ## Other rules
 - A buyer may invite their own account, as to enter a contract that they already have. Taking that
   invitation back also withdraws their own tariff.
+- Taking back another account's invitation after it has sealed gets 409 `has_sealed`, since only its
+  carrier may withdraw a tariff. So a stranger who was invited by mistake can keep its place by sealing.
 - Anyone may invite a carrier, and it can't refuse an invitation.
 - Deleting an account deletes its tenders, and takes it out of others' tenders that are still open.
   Its tariffs leave those before the reply, and the rest follows shortly. A tender that has closed
@@ -63,6 +62,6 @@
 - A lone carrier's outage has an empty `failover_order`, and has room only where the demand is 0.
 - An outage's parameter that's missing or isn't a number gets 400 before any 404 or 409. One that doesn't
   fit the tender gets it after them, and the first of `carrier`, `start` and `intervals` is named.
-- Nobody can join under a name that contains `@`. An account that already has one can log in, buy and
-  leave, but can't be invited if its name looks like an email address.
+- An account whose name already has an `@` can log in, buy and leave, but can't be invited if its name
+  looks like an email address.
 - Every price in a tender is in one currency, which the service doesn't name.

@@ -48,10 +48,10 @@ api $buyer "$tender/combinations/1/outage?carrier=north&start=0&intervals=1"  # 
 | `GET /tenders` | a buyer | Their tenders |
 | `GET /invitations` | a carrier | The tenders that they're invited to, newest first. Takes `limit`, and `from`, which is the last page's `next` |
 | `GET /tenders/:id` | both | The terms, the peak, and the `status`: `open`, and then `replaying` and `ranked` for the buyer, or `closed` for a carrier |
-| `DELETE /tenders/:id` | the buyer | Deletes the tender and all that's in it |
+| `DELETE /tenders/:id` | the buyer | Deletes the tender and all that's in it, and stops its ranking |
 | `GET /tenders/:id/traffic` | the buyer | The samples |
 | `POST`, `GET /tenders/:id/carriers` | the buyer | Invite an account by `name`, or see who's invited and who has sealed |
-| `DELETE /tenders/:id/carriers` | the buyer | Takes back the invitation that's listed under `?name=`, unless it's another account's and that carrier has sealed |
+| `DELETE /tenders/:id/carriers` | the buyer | Takes back the invitation that's listed under `?name=`, unless it's another account's and that carrier has sealed, which gets 409 `has_sealed` |
 | `PUT`, `GET`, `DELETE /tenders/:id/tariff` | a carrier | Seal or replace, read, or withdraw their own tariff |
 | `GET /tenders/:id/offers` | the buyer | The tariffs, once the tender is ranked |
 | `GET /tenders/:id/combinations` | the buyer | The ranking. Takes `offset` and `limit`, and `outage_intervals` to add each row's `worst_outage` |
@@ -68,7 +68,36 @@ sealed. The service doesn't hide how busy it is, though, and a long replay may s
 
 A buyer may keep 100 tenders. Each has up to 16 carriers and 8,928 samples (31 days at five minutes)
 of up to 1,000,000,000 Mbps. A tariff has up to 10 tiers, with prices of up to 10,000 and four decimal
-places. A tender at all of those limits, with hard tariffs, was ranked in 20 to 30 seconds.
+places. A tender at all of those limits, with hard tariffs, was ranked in about 35 seconds.
+
+## Room
+
+All the data is kept in memory, up to `STET_MEMORY`, or else the container's or the machine's. Tenders
+get just under half of that. Each is given room for its 16 carriers and its largest possible ranking as
+it's opened, and keeps that until it's deleted, even once it's ranked. When too little is left, a new
+tender gets 507. Those that were accepted still take their invitations and tariffs, close and are ranked.
+Logging in and deleting still work, and deleting makes room again. A restart changes none of that.
+
+| `STET_MEMORY` | Full months, with `max_carriers` 2 | With 3 | With 4 |
+|-|-|-|-|
+| 512M | 1,603 | 408 | 47 |
+| 2G | 6,569 | 1,672 | 192 |
+| 8G | 26,431 | 6,728 | 775 |
+
+Shorter months take less, but even one sample takes at least 75 KB. **Anyone can join, so strangers can use
+up the room for new tenders.** Only they can delete theirs, so the operator's remedy is to raise `STET_MEMORY`.
+
+**Other things can still fill the memory,** since they have no share of their own:
+
+- Accounts, their sessions, and the placeholders of those that were deleted. One address may join 600 times
+  at once, and 600 more each hour.
+- The replies that are kept for a day under each `idempotency-key`. One account may have 100,000.
+- Tenders beyond the room, which an earlier release accepted, or this one under a higher limit. They're all
+  kept, but may lack the room for their tariffs and rankings until enough are deleted.
+
+Once two thirds of the memory is in use, new tenders get 507 whatever room is left. At three quarters, so
+does any write that adds data, even a tariff, and closing waits. Logins may be refused by then too. The same
+goes for a full disk, which should have twelve times the tenders' share free.
 
 ## Names
 
@@ -121,7 +150,9 @@ afresh after the outage, so a buyer who does that may pay less.**
   over each of the row's carriers and every start that fits in the month. One with no room is worse than
   any price, and its `total` is null. A tie goes to the earliest start, and then to the carrier listed
   first. At the largest limits, a page of 50 took 1 to 3 seconds, and one of 200 about ten. A busy
-  server may refuse such a long read with 429 or 503.
+  server may refuse such a long read with 429, 503 or 504.
+- **Carriers' names** can decide between schedules of about the same cost, and so can change a worst
+  outage a lot. It's right for the schedule that's shown.
 
 A missing or bad parameter gets 400 with its `field`. `carrier` has to be spelled as it's listed.
 
@@ -222,5 +253,8 @@ The quotas of 100 tenders for a buyer and 16 carriers for a tender.
   nobody can log in as one or invite one, and that the account's id and password are erased.
 - That nobody joins under a name with an `@`, a character outside ASCII or two spaces in a row, and that
   the accounts that already had one still work.
+- That a tender's room is enough. Scripts fill the built server with tenders of many shapes, and then check
+  that it restarts, seals, ranks, logs in and deletes. The refusal at two thirds was only tried by hand.
+- That a deleted tender's ranking stops, and that it takes nobody's turn.
 - That a tender does get ranked, with every tariff that was acknowledged, through crashes, disk faults
   and races with the deadline.

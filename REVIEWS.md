@@ -1,5 +1,8 @@
 # Reviews
 
+These say what was found at the time. Both bugs below have since been mended, and so have the shut-out
+carriers, the look-alike letters and the wait for deleted tenders. The owner has left the rest as it is.
+
 ## 2027-01-09, at be14e60
 
 ### Bug: with three carriers, steering can bill 97 times too much, and recommend the wrong carriers

@@ -125,8 +125,10 @@ the tender's id with its buyer before sealing,** and a buyer should confirm its 
   follow for comparison, so rank 1 isn't recommended if `recommended_count` is 0.
 - **Steering** knows the whole month in advance, so a live router may do worse. It's a bounded search
   on prices before rounding, so a total can be above the least that's possible, and the reply doesn't say
-  when it is. The worst miss that a search for bad months found is **0.07% for three carriers, and 5.0% for
-  four.** That's slow/bad_months.stet, run with seed 1 for 560 seconds each on short months and full ones.
+  when it is. The worst miss that a search for bad months found is **0.48% for three carriers, and 100% for
+  four,** which is twice the right total. That's from slow/bad_months.stet, in runs of nine minutes: four
+  for three carriers and two for four, on short months and full ones. It makes each miss as bad as it can,
+  and such months are very rare by chance.
 - **A forecast** scales each sample, rounds it up to a whole Mbps, and steers again under the same
   tariffs. It says whether an outage can still be survived. Its `total` is null if the traffic doesn't fit.
 
@@ -230,6 +232,7 @@ The quotas of 100 tenders for a buyer and 16 carriers for a tender.
   full size, cost at most 1% more than the routing that it was made from, and each of 2,400 lopsided ones
   no more at all. A search ten times as long saved under 0.2% where prices were close, and under 1% where
   they were very unequal. That's no guarantee, and nor are the worst misses above.
+- That steering's work is bounded on tariffs that it can't settle.
 - That an outage's load is shared out by the three rounds, that every failover order is tried, and that
   the one that's named is the first of the cheapest. Outages are compared with a plain replay that shares
   none of their code.

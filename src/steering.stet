@@ -34,15 +34,14 @@ type Search {
   best: Plan,
   best_cost: Int,
   regions: Heap<Region> = Heap(),
+  work: Int = 0,  // How many times it has tried to cover the bursts, which is most of its time.
 }
 
 pub fn cheapest_plan(tariffs: [Tariff], month: Month, max_cuts: Size = usual_cuts) -> Plan {
   require replay.can_carry(tariffs, month)
 
   var search = Search(tariffs, month)
-
-  // A cut by sums takes twice as long with each carrier, so four get half as many as three.
-  if not search.by_levels(max_cuts) { search.by_sums(max_cuts * 8 / (1 << tariffs.size)) }
+  if not search.by_levels(max_cuts) { search.by_sums(search.work) }
   search.best
 }
 
@@ -87,11 +86,13 @@ fn Search.headrooms(self, levels: [Mbps]) -> List<Int> {
   List.filled_by(levels.size, i => @tariffs[i].capacity_mbps - levels[i])
 }
 
-fn Search.may_cover(self, levels: [Mbps]) -> Bool {
+fn Search.may_cover(edit self, levels: [Mbps]) -> Bool {
+  @work += 1
   @allowance.may_cover(total(levels), @headrooms(levels))
 }
 
-fn Search.cover(self, levels: [Mbps]) -> List<Burst>? {
+fn Search.cover(edit self, levels: [Mbps]) -> List<Burst>? {
+  @work += 1
   @allowance.cover(total(levels), @headrooms(levels))
 }
 
@@ -133,7 +134,7 @@ fn Search.affordable(self, priced: Priced, carrier: Size) -> Mbps {
 }
 
 // How low one carrier's level can go, down to `low`, while these levels may still cover the bursts.
-fn Search.needed(self, levels: [Mbps], carrier: Size, low: Mbps) -> Mbps {
+fn Search.needed(edit self, levels: [Mbps], carrier: Size, low: Mbps) -> Mbps {
   if @may_cover(with_level(levels, carrier, low)) { return low }
   least(low, levels[carrier], tried => @may_cover(with_level(levels, carrier, tried)))
 }
@@ -147,7 +148,11 @@ fn Search.explore(edit self, from: [Mbps], to: [Mbps]) {
   low = List<Mbps>.filled_by(from.size, i => @needed(high, i, from[i]))
 
   headrooms = @headrooms(low)
-  base = least(total(low), total(high), tried => @allowance.may_cover(tried, headrooms))
+  base = least(total(low), total(high), tried => {
+    @work += 1
+    @allowance.may_cover(tried, headrooms)
+  })
+
   floor = cheapest_split(@tariffs, base, low, high)
   if floor.cost >= @best_cost or @offer(floor.levels) { return }
   @regions.push(Region { low, high, floor }, is_cheaper)

@@ -75,6 +75,8 @@ test "up to three carriers cost the least in longer months, at fractional prices
   expect steered_cost(tariffs, demand) == plain.least_by_levels(tariffs, demand)
 }
 
+const usual_work = 20_000  // About what the search by levels does in its usual cuts.
+
 // These months are too small to need the search by sums, so this runs it by itself.
 test "the search by sums finds the least that any routing could cost" {
   (size, max_capacity) = each((1, 40), (2, 40), (3, 12), (4, 7))
@@ -84,7 +86,7 @@ test "the search by sums finds the least that any routing could cost" {
     demand = demand_for(edit rng, tariffs, 1 + rng.below(16))
     month = Month.new(demand)
     var search = Search(tariffs, month)
-    search.by_sums(usual_cuts)
+    search.by_sums(usual_work)
     expect plain.bill(tariffs, replay.run(tariffs, month, search.best).loads)
       == plain.least_by_levels(tariffs, demand)
   }
@@ -199,7 +201,7 @@ test "a lopsided month costs no more than the routing that it was made from" {
   }
 }
 
-// Levels of 196, 1,380, 0 and 3,598 do it. After its usual cuts, the search is at 73,000 times
+// Levels of 196, 1,380, 0 and 3,598 do it. Early in the search by sums, its plan is 73,000 times
 // that.
 test "the search goes on while its plan may be far too dear" {
   tariffs = [
@@ -213,6 +215,27 @@ test "the search goes on while its plan may be far too dear" {
     95311956, 90676766, 90300204, 90101248, 5791446, 5215929, 381735, 381735, 5174, 5174, 0,
   ]
   expect cost(tariffs, demand) <= 3141.10
+}
+
+// Neither search can settle these, so a tender of such carriers is the slowest to rank.
+test "carriers that are alike, with prices that zigzag, take under three times the first search" {
+  var rng = random.new(u64(each(0..5)))
+  month =
+    Month.new(List<Mbps>.filled_by(traffic.max_intervals, _ => 83_333_333 * rng.below(144).isqrt()))
+  tariffs = List.filled_by(4, _ => {
+    capacity = 316_000_000 + rng.below(1_000_000)
+    tiers = List<(Mbps, tariff.Price)>.filled_by(10, i => {
+      (i * capacity / 10, tariff.Rate(1 + 9 * (i % 2)))
+    })
+
+    tiered(capacity, tiers, unbilled: 49)
+  })
+
+  var search = Search(tariffs, month)
+  expect not search.by_levels(usual_cuts)
+  first_work = search.work
+  search.by_sums(first_work)
+  expect search.work < 3 * first_work
 }
 
 type FewTariffs = List<Tariff> where 1 <= it.size <= 4
@@ -229,7 +252,7 @@ test "any tariffs that can be sealed are steered, and billed no more than was pl
 
   // Few of these months need the search by sums, so it's also run by itself.
   var alone = Search(tariffs, month)
-  alone.by_sums(usual_cuts)
+  alone.by_sums(usual_work)
   for plan in [cheapest_plan(tariffs, month), alone.best] {
     for i, invoice in replay.run(tariffs, month, plan).invoices {
       expect invoice.billed_mbps <= plan.levels[i]

@@ -14,21 +14,30 @@ data Cell { ranges: Ranges, floor: Priced }
 
 fn has_lower_floor(a: Cell, b: Cell) -> Bool { a.floor.cost < b.floor.cost }
 
-// While the best plan may still cost over 5% too much, the search may take this many times its
-// cuts.
-const overtime = 10
+// How much work this search may do, in percent of the first search's. It depends on how far above
+// the floor the best plan still is. A plan is seldom twice the floor for long, so the last share
+// hardly adds to a tender's time.
+fn share_of_work(best_cost: Int, floor: Int) -> Int {
+  gap = best_cost - floor
+  if gap <= floor / 200 { 100 } else if gap <= floor { 170 } else { 2000 }
+}
 
-fn Search.by_sums(edit self, max_cuts: Size) {
+// Finding a cell's floor takes about as long as this much other work.
+const work_of_floor = 40
+
+fn Search.by_sums(edit self, first_work: Int) {
+  began = @work
   var cells = Heap<Cell>()
   @add_cell(edit cells, Ranges {
     low: group_sums(@tariffs.map(it => Int(it.commit_mbps))),
     high: @capacity_sums,
   })
 
-  for cuts in 0..max_cuts * overtime {
-    cell = cells.pop(has_lower_floor) else return
-    most_saved = @best_cost - cell.floor.cost
-    if most_saved <= 0 or (cuts >= max_cuts and most_saved <= cell.floor.cost / 20) { return }
+  while cells.pop(has_lower_floor) is some(cell) {
+    // The first search's floor may be the higher, since it needs no curves.
+    floor = max(cell.floor.cost, @regions.peek()?.floor.cost else 0)
+    if floor >= @best_cost { return }
+    if (@work - began) * 100 >= first_work * share_of_work(@best_cost, floor) { return }
     @repair(cell.floor)
     (group, sum) = @where_to_cut(cell) else continue
     var below = copy cell.ranges, above = copy cell.ranges
@@ -40,7 +49,8 @@ fn Search.by_sums(edit self, max_cuts: Size) {
 }
 
 // Whether the bursts might be covered if each group's levels could add up to its sum here.
-fn Search.may_cover_sums(self, sums: [Int]) -> Bool {
+fn Search.may_cover_sums(edit self, sums: [Int]) -> Bool {
+  @work += 1
   everyone = sums.size - 1
   reaches = List.filled_by(sums.size, group => @capacity_sums[group] + sums[everyone - group])
   @allowance.may_cover_with(reaches)
@@ -54,7 +64,7 @@ fn Ranges.highs_given(self, group: Size, sum: Int) -> List<Int> {
 }
 
 // Trims the ranges to the sums that could improve on the best plan. Returns none if none could.
-fn Search.trimmed(self, take given: Ranges) -> Ranges? {
+fn Search.trimmed(edit self, take given: Ranges) -> Ranges? {
   var ranges = given
   lowest = List<Mbps>.filled_by(@tariffs.size, i => ranges.low[1 << i])
   cheapest = Priced { levels: lowest, cost: cost_of(@tariffs, lowest) }
@@ -92,6 +102,7 @@ fn Search.curves(self, ranges: Ranges) -> List<Curve> {
 fn Search.add_cell(edit self, edit cells: Heap<Cell>, take given: Ranges) {
   ranges = @trimmed(given) else return
   curves = @curves(ranges)
+  @work += work_of_floor
   levels = floors.cheapest_levels(curves, ranges.low) else return
   cost = List.filled_by(curves.size, i => curves[i].cost(levels[i])).sum()
   _ = @keep(levels)
@@ -102,7 +113,7 @@ fn Search.add_cell(edit self, edit cells: Heap<Cell>, take given: Ranges) {
 
 // Returns a group, and the sum to cut its range after. It goes by why the floor's levels aren't a
 // plan at the floor's cost.
-fn Search.where_to_cut(self, cell: Cell) -> (Size, Int)? {
+fn Search.where_to_cut(edit self, cell: Cell) -> (Size, Int)? {
   Cell { ranges, floor } = cell
   sums = group_sums(floor.levels.map(it => Int(it)))
   overstated = List<Size>

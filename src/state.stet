@@ -57,7 +57,11 @@ pub fn Traffic.new(samples: Samples) -> Traffic {
   Traffic { mbps: samples.map(mbps => Sample(mbps)) }
 }
 
-pub fn Traffic.samples(self) -> Samples { @mbps.map(mbps => Mbps(mbps)) }
+pub fn Traffic.samples(self) -> Samples {
+  claim result.size == @mbps.size and every at, mbps in @mbps { result[at] == mbps }
+
+  @mbps.map(mbps => Mbps(mbps))
+}
 
 // The tariffs as they were at closing, and their combinations from the best down.
 pub data Results { offers: List<Offer>, combinations: List<Combination> }

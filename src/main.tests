@@ -10,90 +10,43 @@ import server/scenarios {
 import server/two_worlds
 import server/verbs { Verbs }
 import ./samples { flat, tiered }
-import ./tariff { Tariff }
+import ./scenes/steps {
+  TenderBody, enter, every_reply, invite, log_in, open_readme_tender, open_tender, password_of,
+  path_of, post_join, post_login, post_tender, seal, sign_up, take_back, tender_body,
+  wait_for_results,
+}
+import ./tariff
 
 fn with_server(scenario: fn()) { scenarios.run(main, scenario) }
-
-fn sign_up(name: Str) -> TestClient {
-  as_user(name).with_login(anonymous().post("/join", "name={name}&password={name}+password", :form))
-}
-
-fn log_in(name: Str) -> TestClient {
-  as_user(name)
-    .with_login(anonymous().post("/login", "name={name}&password={name}+password", :form))
-}
-
-// Twenty intervals, of which two are bursts.
-const bursty: List<Int> = [
-  100, 100, 100, 900, 100, 100, 100, 100, 100, 100, 100, 100, 100, 100, 1000, 100, 100, 100, 100,
-  100,
-]
-
-fn post_tender(buyer: TestClient, demand: [Int] = bursty, closes_in: Duration = 1h) -> Reply {
-  body = json.object()
-    .put("title", "Transit for {buyer.name}")
-    .put("closes_at", "{Clock.now() + closes_in}")
-    .put("traffic_mbps", demand)
-    .finish()
-  buyer.post("/tenders", body)
-}
-
-// Returns the new tender's path.
-fn open_tender(buyer: TestClient, demand: [Int] = bursty, closes_in: Duration = 1h) -> Text {
-  "/tenders/{post_tender(buyer, demand, closes_in).text_at("id")}"
-}
-
-fn invite(buyer: TestClient, path: Str, name: Str) -> Reply {
-  buyer.post("{path}/carriers", json.object().put("name", name).finish())
-}
-
-fn seal(carrier: TestClient, path: Str, tariff: Tariff) -> Reply {
-  carrier.put("{path}/tariff", json.encode(tariff))
-}
-
-// Signs up a carrier, who is invited and seals this tariff.
-fn enter(buyer: TestClient, path: Str, name: Str, tariff: Tariff) -> TestClient {
-  carrier = sign_up(name)
-  expect invite(buyer, path, name).status() == 201 and seal(carrier, path, tariff).status() == 204
-  carrier
-}
-
-fn wait_for_results(buyer: TestClient, path: Str, closes_in: Duration = 1h) {
-  wait(closes_in)
-  expect becomes_true(15m, () => buyer.get(path).text_at("status") == "ranked")
-}
 
 test "a tender is opened once for each idempotency key, even across a crash" with scenarios {
   with_server(() => {
     ann = sign_up("ann").with_header("idempotency-key", "k")
-    body = `{"title":"Transit","closes_at":"2027-04-01T12:00:00Z","traffic_mbps":[5]}`
-    first = ann.post("/tenders", body)
+    body = tender_body([5], closes_in: 31 * day)
+    first = post_tender(ann, body)
     expect first.status() == 201 and first.int_at("max_carriers") == 3
     kill()
     start([])
-    expect ann.post("/tenders", body).text_at("id") == first.text_at("id")
+    expect post_tender(ann, body).text_at("id") == first.text_at("id")
     expect ann.get("/tenders").int_at("tenders.size") == 1
   })
 }
 
 test "a tender has to close in the future" with scenarios {
   with_server(() => {
-    refused = post_tender(sign_up("ann"), closes_in: 0s)
+    refused = post_tender(sign_up("ann"), tender_body(closes_in: 0s))
     expect refused.status() == 400 and refused.text_at("field") == "closes_at"
   })
 }
 
-fn post_closing_at(buyer: TestClient, closes_at: Str) -> Reply {
-  body = json.object().put("title", "Transit").put("closes_at", closes_at).put("traffic_mbps", [5])
-  buyer.post("/tenders", body.finish())
-}
+fn closing_at(closes_at: Str) -> TenderBody { TenderBody { ..tender_body([5]), closes_at } }
 
 test "a tender can't close after the year 9999 in UTC" with scenarios {
   with_server(() => {
     ann = sign_up("ann")
-    refused = post_closing_at(ann, "9999-12-31T23:59:59-05:00")
+    refused = post_tender(ann, closing_at("9999-12-31T23:59:59-05:00"))
     expect refused.status() == 400 and refused.text_at("field") == "closes_at"
-    expect post_closing_at(ann, "9999-12-31T23:59:59.999999Z").status() == 201
+    expect post_tender(ann, closing_at("9999-12-31T23:59:59.999999Z")).status() == 201
   })
 }
 
@@ -104,9 +57,9 @@ test "any deadline that's accepted is shown to a carrier as that time, in RFC 33
       for clock in ["00:00:00", "23:59:59.9995"] {
         for zone in ["Z", "+23:59", "-00:01", "-23:59"] {
           sent = "{date}T{clock}{zone}"
-          opened = post_closing_at(ann, sent)
+          opened = post_tender(ann, closing_at(sent))
           if date == "9999-12-31" and opened.status() == 400 { continue }
-          expect invite(ann, "/tenders/{opened.text_at("id")}", "cy").status() == 201
+          expect invite(ann, path_of(opened), "cy").status() == 201
           shown = cy.get("/invitations?limit=1").text_at("tenders.0.closes_at")
           expect time.parse(shown) is some(read_back)
             and time.parse(sent)?.ms() == some(read_back.ms())
@@ -120,7 +73,7 @@ test "traffic has to be one month at most, of samples that are in range" with sc
   with_server(() => {
     ann = sign_up("ann")
     for demand in [List<Int>(), [-1], [1_000_000_001], List.filled(8929, 1)] {
-      expect post_tender(ann, demand).status() == 400
+      expect post_tender(ann, tender_body(demand)).status() == 400
     }
 
     largest = List<Int>.filled(8928, 1_000_000_000)
@@ -298,11 +251,11 @@ test "a carrier learns nothing of the traffic but its peak and its length" with 
     opened = worlds.secretly_either(
       owner: ann,
       outsiders: [cy, anonymous()],
-      () => post_tender(ann, [900, 100, 100], closes_in: 1m),
-      () => post_tender(ann, [700, 800, 900], closes_in: 1m),
+      () => post_tender(ann, tender_body([900, 100, 100], closes_in: 1m)),
+      () => post_tender(ann, tender_body([700, 800, 900], closes_in: 1m)),
     )
 
-    path = "/tenders/{opened.text_at("id")}"
+    path = path_of(opened)
     expect invite(ann, path, "cy").status() == 201 and seal(cy, path, flat(1000, 2)).status() == 204
     wait(5m)
     expect ann.get(path).text_at("status") == "ranked"
@@ -350,13 +303,7 @@ test "a tender is ranked with as many carriers as its buyer allowed" with scenar
     ann = sign_up("ann")
     (entrants, limit, count) =
       each((5, 2, 15), (5, 3, 25), (5, 4, 30), (16, 2, 136), (16, 3, 696), (16, 4, 2516))
-    body = json.object()
-      .put("title", "Transit")
-      .put("closes_at", "{Clock.now() + 1h}")
-      .put("traffic_mbps", bursty)
-      .put("max_carriers", limit)
-      .finish()
-    path = "/tenders/{ann.post("/tenders", body).text_at("id")}"
+    path = path_of(post_tender(ann, TenderBody { ..tender_body(), max_carriers: limit }))
     for i in reverse 0..entrants { _ = enter(ann, path, "c{i.zero_pad(2)}", flat(1000, 1)) }
     wait_for_results(ann, path)
 
@@ -618,14 +565,6 @@ test "the length of the worst outages has to fit the month, even for an empty pa
       expect refused.status() == 400 and refused.text_at("field") == "outage_intervals"
     }
   })
-}
-
-// North and south seal README.md's tariffs. Returns the tender's path, and north.
-fn open_readme_tender(buyer: TestClient) -> (Text, TestClient) {
-  path = open_tender(buyer, [100, 900, 40, 1000])
-  north = enter(buyer, path, "north", flat(1000, 2, unbilled: 25, commit: 10))
-  _ = enter(buyer, path, "south", tiered(1000, [(0, 0.5), (45, 0.085)], unbilled: 25))
-  (path, north)
 }
 
 test "README.md's tender replays its worst outage at the total that was shown" with scenarios {
@@ -896,13 +835,8 @@ test "invitations sent at the same time stop at the quota" with scenarios {
   })
 }
 
-fn join_as(name: Str) -> Reply {
-  anonymous().post("/join", json.object().put("name", name).put("password", "a secret").finish())
-}
-
 fn expect_bad_name(name: Str) {
-  by_form = anonymous().post("/join", "name={name.percent_encode()}&password=a+secret", :form)
-  for refused in [join_as(name), by_form] {
+  for refused in [post_join(name), post_join(name, as_form: true)] {
     expect refused.status() == 400 and refused.text_at("error") == "bad_name"
   }
 }
@@ -949,7 +883,7 @@ test "nobody joins under a name that contains an @, whether or not it's taken" w
       expect_bad_name(name)
     }
 
-    expect join_as("north.example").status() == 200
+    expect post_join("north.example").status() == 200
     ann = sign_up("ann")
     expect invite(ann, open_tender(ann), "north.example").status() == 201
   })
@@ -972,8 +906,8 @@ test "nobody joins under a name that has letters outside ASCII, or two spaces in
   with_server(() => {
     _ = sign_up("cdn")
     for name in ["\u{441}dn", "\u{ff43}dn", "Télécom", "A  B"] { expect_bad_name(name) }
-    for name in ["A B", "A&B Transit", "n0rth"] { expect join_as(name).status() == 200 }
-    taken = join_as("CDN")
+    for name in ["A B", "A&B Transit", "n0rth"] { expect post_join(name).status() == 200 }
+    taken = post_join("CDN")
     expect taken.status() == 409 and taken.text_at("error") == "taken"
   })
 }
@@ -985,7 +919,7 @@ test "every new account's name is words of visible ASCII, with one space between
   with_server(() => {
     for i, odd in copy drawn[..] + [' ', '\t', '\u{7f}', '\u{a0}', '\u{200d}', '\u{212a}'] {
       for name in ["{odd}a{i}", "b{odd}{i}", "c {odd}{i}", "d{i}{odd}"] {
-        joined = join_as(name)
+        joined = post_join(name)
         if joined.status() == 400 { continue }
         for word in joined.text_at("name").split(' ') {
           expect not word.is_empty() and word.bytes.all(byte => byte is '!'..='~')
@@ -1012,17 +946,17 @@ test "an account that already has such a name works as before, and nobody joins 
 test "a departed name is still taken, even if the server stops at once" with scenarios {
   with_server(() => {
     north = sign_up("north")
-    taken = join_as("north")
+    taken = post_join("north")
     expect taken.status() == 409 and taken.text_at("error") == "taken"
     expect north.delete("/me").status() == 204
     kill()
     start([])
     for name in ["north", "NORTH"] {
-      refused = join_as(name)
+      refused = post_join(name)
       expect refused.status() == 409 and refused.body == taken.body
     }
 
-    expect join_as("north2").status() == 200
+    expect post_join("north2").status() == 200
   })
 }
 
@@ -1033,11 +967,11 @@ test "a departed name is taken in any case of any script, but ß isn't ss" with 
     // Today's would refuse these spellings whether or not they're taken.
     start(["RELEASE=earlier"])
     for name in ["éCLAIR", "STRAßE"] {
-      refused = join_as(name)
+      refused = post_join(name)
       expect refused.status() == 409 and refused.text_at("error") == "taken"
     }
 
-    expect join_as("Strasse").status() == 200
+    expect post_join("Strasse").status() == 200
   })
 }
 
@@ -1057,9 +991,8 @@ test "logging in under a departed name, or inviting it, is refused as for an unk
       start([])
     }
 
-    for password in ["{name}+password", ""] {
-      departed = anonymous().post("/login", "name={name}&password={password}", :form)
-      unknown = anonymous().post("/login", "name=nobody&password={password}", :form)
+    for password in [password_of(name), ""] {
+      (departed, unknown) = (post_login(name, password), post_login("nobody", password))
       expect departed.status() == 401 and departed.text_at("error") == "bad_password"
       expect departed.body == unknown.body
     }
@@ -1081,7 +1014,7 @@ test "an account whose deletion is refused can still log in and be invited" with
 
 test "a departed account's id and password are erased" with scenarios {
   with_server(() => {
-    joined = join_as("north")
+    joined = post_join("north")
     north = as_user("north").with_login(joined)
     _ = open_tender(north)
     traces: List<Text> = [joined.text_at("id"), "$argon2", "Transit for north"]
@@ -1121,7 +1054,7 @@ test "leaving changes nothing about which spellings can be joined under" with sc
     for is_earlier in [false, true] {
       if is_earlier { start(["RELEASE=earlier"]) }
       for spelling in spellings {
-        (living, departed) = (join_as("1{spelling}"), join_as("2{spelling}"))
+        (living, departed) = (post_join("1{spelling}"), post_join("2{spelling}"))
         expect departed.status() == living.status()
         if living.status() != 200 { expect departed.body == living.body }
       }
@@ -1133,7 +1066,7 @@ test "whatever fails as an account is deleted, nobody else gets its name" with s
   with_server(() => {
     north = sign_up("north")
     reply = simulate(() => north.delete("/me"))
-    expect join_as("north").status() == 409
+    expect post_join("north").status() == 409
     if reply.end is :status(204) { expect north.get("/tenders").status() == 401 }
   })
 }
@@ -1145,7 +1078,7 @@ test "strangers who race an account's deletion don't get its name" with scenario
       tasks.map_index(4, i => {
         if i == 0 { return north.delete("/me").status() }
         wait(Duration.from_ms(4 * (i - 1)))
-        join_as("north").status()
+        post_join("north").status()
       })
     })
 
@@ -1158,7 +1091,7 @@ test "of two sessions that delete an account at once, one is told that it's sign
   with_server(() => {
     sessions = [sign_up("north"), log_in("north")]
     statuses = simulate(only: [], () => tasks.map_index(2, i => sessions[i].delete("/me").status()))
-    expect statuses.sorted() == [204, 401] and join_as("north").status() == 409
+    expect statuses.sorted() == [204, 401] and post_join("north").status() == 409
   })
 }
 
@@ -1195,27 +1128,6 @@ test "a buyer that invites itself is shown that its tender is ranked" with scena
   })
 }
 
-// What a carrier gets from every route that reads, or that names this tender.
-fn every_reply(carrier: TestClient, path: Str) -> List<Text> {
-  var replies = List<Text>()
-  for (method, pattern) in scenarios.served_routes() {
-    if method != "GET" and not pattern.starts_with("/tenders/:id") { continue }
-    body = match method {
-      "PUT" => json.encode(flat(1000, 1))
-      "POST" => `{"name":"south"}`
-      else => ""
-    }
-
-    query = if pattern.contains("/outage") { "?carrier=west&start=0&intervals=1" } else { "" }
-    target = pattern.replace("/tenders/:id", path).replace(":rank", "1")
-    reply = carrier.call(method, target + query, body)
-    headers = reply.header_text.lines().filter(line => not line.starts_with("date:"))
-    replies.push("{method} {pattern}: {headers} {reply.body}")
-  }
-
-  replies
-}
-
 test "no reply to a carrier changes when the ranking finishes" with scenarios {
   with_server(() => {
     (cdn, south) = (sign_up("cdn"), sign_up("south"))
@@ -1237,10 +1149,6 @@ test "no reply to a carrier changes when the ranking finishes" with scenarios {
     wait_for_results(cdn, path, 0s)
     for i, reply in every_reply(carrier, path) { expect reply == while_replaying[i] }
   })
-}
-
-fn take_back(buyer: TestClient, path: Str, name: Str) -> Reply {
-  buyer.delete("{path}/carriers?name={name.percent_encode()}")
 }
 
 // Each carrier that's listed, and whether it has sealed.
@@ -1313,7 +1221,7 @@ test "taking back an invitation frees its place, and leaves the carrier's others
   with_server(() => {
     ann = sign_up("ann")
     (full, second) = (open_tender(ann), open_tender(ann))
-    transit = as_user("transit").with_login(join_as("A&B Transit"))
+    transit = sign_up("A&B Transit")
     for path in [full, second] { expect invite(ann, path, "A&B Transit").status() == 201 }
     for i in 2..=17 { _ = sign_up("carrier{i}") }
     for i in 2..=16 { expect invite(ann, full, "carrier{i}").status() == 201 }

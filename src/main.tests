@@ -1,195 +1,22 @@
 // These tests run the real server on a simulated network, disk and clock.
 import json
 import tasks
-import time
 import server/access_test { Customer }
 import server/request_search
 import server/scenarios {
-  Reply, TestClient, anonymous, as_user, becomes_true, day, kill, power_loss, start, wait,
+  Reply, TestClient, anonymous, as_user, day, kill, power_loss, start, wait,
 }
 import server/two_worlds
 import server/verbs { Verbs }
 import ./samples { flat, tiered }
+import ./tariff
 import ./scenes/steps {
   TenderBody, enter, every_reply, invite, log_in, open_readme_tender, open_tender, password_of,
   path_of, post_join, post_login, post_tender, seal, sign_up, take_back, tender_body,
   wait_for_results,
 }
-import ./tariff
 
-fn with_server(scenario: fn()) { scenarios.run(main, scenario) }
-
-test "a tender is opened once for each idempotency key, even across a crash" with scenarios {
-  with_server(() => {
-    ann = sign_up("ann").with_header("idempotency-key", "k")
-    body = tender_body([5], closes_in: 31 * day)
-    first = post_tender(ann, body)
-    expect first.status() == 201 and first.int_at("max_carriers") == 3
-    kill()
-    start([])
-    expect post_tender(ann, body).text_at("id") == first.text_at("id")
-    expect ann.get("/tenders").int_at("tenders.size") == 1
-  })
-}
-
-test "a tender has to close in the future" with scenarios {
-  with_server(() => {
-    refused = post_tender(sign_up("ann"), tender_body(closes_in: 0s))
-    expect refused.status() == 400 and refused.text_at("field") == "closes_at"
-  })
-}
-
-fn closing_at(closes_at: Str) -> TenderBody { TenderBody { ..tender_body([5]), closes_at } }
-
-test "a tender can't close after the year 9999 in UTC" with scenarios {
-  with_server(() => {
-    ann = sign_up("ann")
-    refused = post_tender(ann, closing_at("9999-12-31T23:59:59-05:00"))
-    expect refused.status() == 400 and refused.text_at("field") == "closes_at"
-    expect post_tender(ann, closing_at("9999-12-31T23:59:59.999999Z")).status() == 201
-  })
-}
-
-test "any deadline that's accepted is shown to a carrier as that time, in RFC 3339" with scenarios {
-  with_server(() => {
-    (ann, cy) = (sign_up("ann"), sign_up("cy"))
-    for date in ["2028-02-29", "2262-04-12", "9999-12-30", "9999-12-31"] {
-      for clock in ["00:00:00", "23:59:59.9995"] {
-        for zone in ["Z", "+23:59", "-00:01", "-23:59"] {
-          sent = "{date}T{clock}{zone}"
-          opened = post_tender(ann, closing_at(sent))
-          if date == "9999-12-31" and opened.status() == 400 { continue }
-          expect invite(ann, path_of(opened), "cy").status() == 201
-          shown = cy.get("/invitations?limit=1").text_at("tenders.0.closes_at")
-          expect time.parse(shown) is some(read_back)
-            and time.parse(sent)?.ms() == some(read_back.ms())
-        }
-      }
-    }
-  })
-}
-
-test "traffic has to be one month at most, of samples that are in range" with scenarios {
-  with_server(() => {
-    ann = sign_up("ann")
-    for demand in [List<Int>(), [-1], [1_000_000_001], List.filled(8929, 1)] {
-      expect post_tender(ann, tender_body(demand)).status() == 400
-    }
-
-    largest = List<Int>.filled(8928, 1_000_000_000)
-    expect ann.get("{open_tender(ann, largest)}/traffic").json_at("traffic_mbps")
-      == json.encode(largest)
-  })
-}
-
-test "a buyer reads a tender and its traffic, and deletes them" with scenarios {
-  with_server(() => {
-    ann = sign_up("ann")
-    path = open_tender(ann, [5, 9, 7])
-    expect ann.get(path).int_at("peak_mbps") == 9 and ann.get(path).int_at("intervals") == 3
-    expect ann.get("{path}/traffic").json_at("traffic_mbps") == "[5,9,7]"
-    expect ann.delete(path).status() == 204
-    expect ann.get(path).status() == 404 and ann.get("{path}/traffic").status() == 404
-  })
-}
-
-test "an invited carrier sees the terms, but not the traffic or its rivals" with scenarios {
-  with_server(() => {
-    (ann, cy) = (sign_up("ann"), sign_up("cy"))
-    path = open_tender(ann)
-    expect cy.get(path).status() == 404 and invite(cy, path, "cy").status() == 404
-    expect invite(ann, path, "CY").text_at("name") == "cy"
-    expect ann.get("{path}/carriers").text_at("carriers.0.name") == "cy"
-
-    expect cy.get(path).text_at("buyer") == "ann"
-    expect cy.get("/invitations").int_at("tenders.0.peak_mbps") == 1000
-    expect cy.get("{path}/traffic").status() == 404 and cy.get("{path}/carriers").status() == 404
-    expect cy.delete(path).status() == 404
-
-    expect ann.delete(path).status() == 204
-    expect cy.get("/invitations").int_at("tenders.size") == 0
-  })
-}
-
-test "a carrier pages through just its own invitations, newest tender first" with scenarios {
-  with_server(() => {
-    (buyers, cy, _) = ([sign_up("ann"), sign_up("bo")], sign_up("cy"), sign_up("di"))
-    paths = List.filled_by(54, i => open_tender(buyers[i % 2]))
-
-    // The order is the tenders', and not the invitations'.
-    var expected = List<Text>()
-    for i, path in reverse paths {
-      name = if i is 0 | 30 { "di" } else { "cy" }
-      expect invite(buyers[i % 2], path, name).status() == 201
-      if name == "cy" { expected.push(path) }
-    }
-
-    for (query, size) in [("", 50), ("limit=1", 1), ("limit=13", 13), ("limit=200", 200)] {
-      var from = ""
-      for at in 0..expected.size by size {
-        page = cy.get("/invitations?{query}&from={from}")
-        listed = List.filled_by(
-          page.int_at("tenders.size"),
-          i => "/tenders/{page.text_at("tenders.{i}.id")}",
-        )
-        expect listed == expected[at..].first_items(size)
-        if at + size < expected.size {
-          from = page.text_at("next")
-        } else {
-          expect page.json_at("next") == "null"
-        }
-      }
-    }
-
-    for limit in [0, 201] { expect cy.get("/invitations?limit={limit}").status() == 400 }
-  })
-}
-
-test "an invitation needs an account that isn't invited yet, and an open tender" with scenarios {
-  with_server(() => {
-    (ann, _, _) = (sign_up("ann"), sign_up("cy"), sign_up("di"))
-    path = open_tender(ann)
-    expect invite(ann, path, "nobody").status() == 400
-    expect invite(ann, path, "cy").status() == 201
-    expect invite(ann, path, "cy").text_at("error") == "already_invited"
-    wait(1h)
-    expect invite(ann, path, "di").text_at("error") == "closed"
-  })
-}
-
-test "a carrier replaces or withdraws its tariff until the deadline" with scenarios {
-  with_server(() => {
-    ann = sign_up("ann")
-    path = open_tender(ann)
-    expect seal(sign_up("di"), path, flat(1000, 1)).status() == 404
-
-    cy = enter(ann, path, "cy", flat(1000, 2))
-    expect ann.get("{path}/carriers").json_at("carriers.0.has_sealed") == "true"
-    expect cy.delete("{path}/tariff").status() == 204 and cy.delete("{path}/tariff").status() == 404
-    expect ann.get("{path}/carriers").json_at("carriers.0.has_sealed") == "false"
-    for price in [3, 1] {
-      expect seal(cy, path, flat(1000, tariff.Rate(price))).status() == 204
-    }
-
-    wait(1h)
-    expect seal(cy, path, flat(1000, 0.5)).status() == 409
-    expect cy.delete("{path}/tariff").status() == 409
-    expect cy.get("{path}/tariff").body == json.encode(flat(1000, 1))
-  })
-}
-
-test "a tariff that makes no sense is refused with the reason" with scenarios {
-  with_server(() => {
-    ann = sign_up("ann")
-    path = open_tender(ann)
-    cy = enter(ann, path, "cy", flat(1000, 2))
-    valid = json.encode(flat(1000, 2))
-    over = cy.put("{path}/tariff", valid.replace(`"commit_mbps":0`, `"commit_mbps":1001`))
-    expect over.status() == 400 and over.contains("above the capacity")
-    gap = cy.put("{path}/tariff", valid.replace(`"from_mbps":0`, `"from_mbps":5`))
-    expect gap.status() == 400 and gap.contains("starts at 0")
-  })
-}
+pub fn with_server(scenario: fn()) { scenarios.run(main, scenario) }
 
 // This runs in two worlds, with a different tariff in each. The others then try every route, and
 // the test fails if they're sent anything different.
@@ -822,16 +649,6 @@ test "backing out counts if it's confirmed before the deadline, and never if it'
       if is_confirmed[i] { expect not is_opened }
       if is_late { expect is_opened }
     }
-  })
-}
-
-test "invitations sent at the same time stop at the quota" with scenarios {
-  with_server(() => {
-    ann = sign_up("ann")
-    path = open_tender(ann)
-    for i in 0..18 { _ = sign_up("carrier{i}") }
-    statuses = tasks.map_index(18, i => invite(ann, path, "carrier{i}").status())
-    expect statuses.count(it => it == 201) == 16 and statuses.count(it => it == 409) == 2
   })
 }
 

@@ -10,7 +10,7 @@ import ./steps {
   wait_for_results,
 }
 
-// Each carrier that's listed, and whether it has sealed.
+// Each carrier that's listed, and whether it has sealed. They're in the order that they joined.
 fn carriers_of(buyer: TestClient, path: Str) -> List<(Text, Bool)> {
   list = buyer.get("{path}/carriers")
   List.filled_by(list.int_at("carriers.size"), i => {
@@ -18,15 +18,22 @@ fn carriers_of(buyer: TestClient, path: Str) -> List<(Text, Bool)> {
   })
 }
 
-test "a buyer takes back invitations until the deadline, and the rest are ranked as before"
-    with scenarios {
+// Who is listed in README.md's tender.
+const both_sealed: List<(Text, Bool)> = [("north", true), ("south", true)]
+
+// Waits for README.md's tender to be ranked, and expects its usual totals.
+fn expect_readme_ranking(buyer: TestClient, path: Str) {
+  wait_for_results(buyer, path)
+  ranking = buyer.get("{path}/combinations")
+  expect List.filled_by(ranking.int_at("count"), i => ranking.json_at("combinations.{i}.total"))
+    == ["46.33", "95.18", "1800.00"]
+}
+
+test "a stranger who was invited by mistake is shut out, even after a crash" with scenarios {
   with_server(() => {
     cdn = sign_up("cdn")
-    (path, north) = open_readme_tender(cdn)
-    (n0rth, west) = (sign_up("n0rth"), sign_up("west"))
-    sealed: List<(Text, Bool)> = [("north", true), ("south", true)]
-
-    // A stranger is invited by mistake, and is shut out for good.
+    (path, _) = open_readme_tender(cdn)
+    n0rth = sign_up("n0rth")
     expect invite(cdn, path, "n0rth").status() == 201 and n0rth.get(path).status() == 200
     expect take_back(cdn, path, "n0rth").status() == 204
     for restarts in [false, true] {
@@ -35,32 +42,53 @@ test "a buyer takes back invitations until the deadline, and the rest are ranked
         start([])
       }
 
-      expect carriers_of(cdn, path) == sealed
+      expect carriers_of(cdn, path) == both_sealed
       expect n0rth.get("/invitations").int_at("tenders.size") == 0
       expect n0rth.get(path).status() == 404 and seal(n0rth, path, flat(1000, 1)).status() == 404
     }
 
-    // The name has to be sent, and to be on the list.
-    for name in ["n0rth", "nobody", ""] { expect take_back(cdn, path, name).status() == 404 }
+    // It's no longer there to be taken back, until it's invited again.
+    expect take_back(cdn, path, "n0rth").status() == 404
+    expect invite(cdn, path, "n0rth").status() == 201 and n0rth.get(path).status() == 200
+    expect take_back(cdn, path, "n0rth").status() == 204
+    expect_readme_ranking(cdn, path)
+  })
+}
+
+test "the name to take back has to be sent, and spelled as it's listed" with scenarios {
+  with_server(() => {
+    cdn = sign_up("cdn")
+    (path, north) = open_readme_tender(cdn)
+    (_, west) = (sign_up("n0rth"), sign_up("west"))
+    expect invite(cdn, path, "n0rth").status() == 201
+    for name in ["N0RTH", "nobody", ""] { expect take_back(cdn, path, name).status() == 404 }
     for caller in [cdn, north, west] {
       unnamed = caller.delete("{path}/carriers")
       expect unnamed.status() == 400 and unnamed.text_at("field") == "name"
     }
 
-    // It can be invited again. Only the buyer takes that back, and only as it's spelled.
-    expect invite(cdn, path, "n0rth").status() == 201 and n0rth.get(path).status() == 200
-    expect take_back(cdn, path, "N0RTH").status() == 404
+    expect carriers_of(cdn, path) == both_sealed + [("n0rth", false)]
+  })
+}
+
+test "only the buyer takes back an invitation" with scenarios {
+  with_server(() => {
+    cdn = sign_up("cdn")
+    (path, north) = open_readme_tender(cdn)
+    (n0rth, west) = (sign_up("n0rth"), sign_up("west"))
+    expect invite(cdn, path, "n0rth").status() == 201
     for caller in [north, n0rth, west] { expect take_back(caller, path, "n0rth").status() == 404 }
-    expect carriers_of(cdn, path) == sealed + [("n0rth", false)]
+    expect carriers_of(cdn, path) == both_sealed + [("n0rth", false)]
     expect take_back(cdn, path, "n0rth").status() == 204
+  })
+}
 
-    // A buyer that takes back its own invitation is still the buyer.
-    expect invite(cdn, path, "cdn").status() == 201 and take_back(cdn, path, "cdn").status() == 204
-    expect "/tenders/{cdn.get("/tenders").text_at("tenders.0.id")}" == path
-    expect cdn.get(path).status() == 200 and cdn.get("{path}/traffic").status() == 200
-    expect cdn.get("/invitations").int_at("tenders.size") == 0
-
-    // After the deadline it's too late, whatever the name.
+test "after the deadline it's too late to take back an invitation, whatever the name"
+    with scenarios {
+  with_server(() => {
+    cdn = sign_up("cdn")
+    (path, _) = open_readme_tender(cdn)
+    west = sign_up("west")
     expect invite(cdn, path, "west").status() == 201
     wait_for_results(cdn, path)
     for name in ["west", "nobody", "north"] {
@@ -69,10 +97,8 @@ test "a buyer takes back invitations until the deadline, and the rest are ranked
       expect take_back(west, path, name).status() == 404
     }
 
-    expect carriers_of(cdn, path) == sealed + [("west", false)]
-    ranking = cdn.get("{path}/combinations")
-    expect List.filled_by(ranking.int_at("count"), i => ranking.json_at("combinations.{i}.total"))
-      == ["46.33", "95.18", "1800.00"]
+    expect carriers_of(cdn, path) == both_sealed + [("west", false)]
+    expect_readme_ranking(cdn, path)
   })
 }
 
@@ -106,6 +132,19 @@ test "a carrier that has sealed stays invited until it withdraws its tariff" wit
 
     expect cy.delete("{path}/tariff").status() == 204 and take_back(ann, path, "cy").status() == 204
     expect carriers_of(ann, path).is_empty()
+  })
+}
+
+test "a buyer that takes back its own invitation is still the buyer" with scenarios {
+  with_server(() => {
+    cdn = sign_up("cdn")
+    (path, _) = open_readme_tender(cdn)
+    expect invite(cdn, path, "cdn").status() == 201 and take_back(cdn, path, "cdn").status() == 204
+    expect "/tenders/{cdn.get("/tenders").text_at("tenders.0.id")}" == path
+    expect cdn.get(path).status() == 200 and cdn.get("{path}/traffic").status() == 200
+    expect cdn.get("/invitations").int_at("tenders.size") == 0
+    expect carriers_of(cdn, path) == both_sealed
+    expect_readme_ranking(cdn, path)
   })
 }
 

@@ -1,4 +1,5 @@
-// These tests run the real server on a simulated network, disk and clock.
+// A scene runs the real server on a simulated network, disk and clock. This file starts the server
+// for them, and has the two that try every route. The rest are in scenes/, by subject.
 import server/access_test { Customer }
 import server/request_search
 import server/scenarios { day, start }
@@ -7,6 +8,42 @@ import ./samples { flat }
 import ./scenes/steps { enter, invite, log_in, open_tender, seal, sign_up, wait_for_results }
 
 pub fn with_server(scenario: fn()) { scenarios.run(main, scenario) }
+
+fn add_earlier_join(edit router: http.Router<Text>) {
+  router.write("POST /join", (_: http.Anyone<http.NoLimit>, request: http.Request) => {
+    members.sign_up_by_name(request, database)
+  })
+}
+
+// Stands in for the releases that let anyone join under a name with an @, or outside ASCII.
+fn serve_earlier_join() {
+  with saved_state.Store = database.open() {
+    http.serve(
+      "127.0.0.1",
+      8090,
+      http.Config {},
+      sign_in,
+      http.coded_errors,
+      add_earlier_join,
+      store: database.upkeep(),
+    )
+  }
+}
+
+fn either_release() -> u8 {
+  if Env.get("RELEASE") != "earlier" { return main() }
+  serve_earlier_join() catch _ { return 1 }
+  0
+}
+
+// The scene begins on today's server, with accounts that were made under these names before it.
+pub fn with_earlier_accounts(names: [Text], scenario: fn()) {
+  scenarios.run(either_release, settings: ["RELEASE=earlier"], () => {
+    for name in names { _ = sign_up(name) }
+    start(["RELEASE=current"])
+    scenario()
+  })
+}
 
 // Creates one buyer and a carrier. The next two tests find each route by themselves. If one of them
 // can't make a request work, send that route one here.
@@ -49,40 +86,4 @@ test "each route keeps customers apart" with scenarios {
 // a panic or gets a 500.
 test "no sequence of requests breaks a rule" (seed: request_search.Seed) with scenarios {
   request_search.run(with_server, seed, set_up_customer)
-}
-
-fn add_earlier_join(edit router: http.Router<Text>) {
-  router.write("POST /join", (_: http.Anyone<http.NoLimit>, request: http.Request) => {
-    members.sign_up_by_name(request, database)
-  })
-}
-
-// Stands in for the releases that let anyone join under a name with an @, or outside ASCII.
-fn serve_earlier_join() {
-  with saved_state.Store = database.open() {
-    http.serve(
-      "127.0.0.1",
-      8090,
-      http.Config {},
-      sign_in,
-      http.coded_errors,
-      add_earlier_join,
-      store: database.upkeep(),
-    )
-  }
-}
-
-fn either_release() -> u8 {
-  if Env.get("RELEASE") != "earlier" { return main() }
-  serve_earlier_join() catch _ { return 1 }
-  0
-}
-
-// The scene begins on today's server, with accounts that were made under these names before it.
-pub fn with_earlier_accounts(names: [Text], scenario: fn()) {
-  scenarios.run(either_release, settings: ["RELEASE=earlier"], () => {
-    for name in names { _ = sign_up(name) }
-    start(["RELEASE=current"])
-    scenario()
-  })
 }

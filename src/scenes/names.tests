@@ -51,28 +51,20 @@ test "every new account's name is words of visible ASCII, with one space between
   })
 }
 
-test "an account that already has an @ in its name works as before" with scenarios {
-  with_earlier_accounts(["noc@north.example", "@north"], () => {
-    noc = log_in("noc@north.example")
-    path = open_tender(noc)
-    expect invite(noc, path, "noc@north.example").status() == 400
-    expect invite(noc, path, "@north").status() == 201
-    north = log_in("@north")
-    expect seal(north, path, flat(1000, 2)).status() == 204
-    for leaver in [north, noc] { expect leaver.delete("/me").status() == 204 }
-  })
-}
-
-test "an account that already has such a name works as before, and nobody joins under it"
+test "an older account with an @, an accent or two spaces still works, and nobody joins as it"
     with scenarios {
-  name = each("Télécom", "A  B")
+  // A name that looks like an address can't be invited (see NOTES.md).
+  (name, can_bid) =
+    each(("@north", true), ("noc@north.example", false), ("Télécom", true), ("A  B", true))
   with_earlier_accounts([name], () => {
     expect_bad_name(name)
-    (ann, carrier) = (sign_up("ann"), log_in(name))
+    (ann, holder) = (sign_up("ann"), log_in(name))
+    expect invite(holder, open_tender(holder), "ann").status() == 201
+
     path = open_tender(ann)
-    expect invite(ann, path, name).status() == 201
-    expect seal(carrier, path, flat(1000, 2)).status() == 204
-    expect carrier.delete("/me").status() == 204
+    expect invite(ann, path, name).status() == if can_bid { 201 } else { 400 }
+    expect seal(holder, path, flat(1000, 2)).status() == if can_bid { 204 } else { 404 }
+    expect holder.delete("/me").status() == 204
     expect_bad_name(name)
   })
 }

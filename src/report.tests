@@ -1,22 +1,17 @@
 import ./replay { Burst, Plan }
-import ./samples { flat, tiered }
+import ./samples { hard_month }
 
 // An earlier release found this plan, and today's search finds a cheaper one.
 test "a combination that's already ranked keeps its schedule and invoices" {
-  offers = [
-    Offer { carrier: "a", tariff: tiered(16_604, [(0, 0.72), (3715, 0.01)], unbilled: 25) },
-    Offer { carrier: "b", tariff: flat(101_112, 2.01, unbilled: 10) },
-    Offer { carrier: "c", tariff: flat(137_209, 2.01, unbilled: 0) },
-  ]
+  (offers, demand) = hard_month()
   plan = Plan {
     levels: [3711, 9324, 11],
     bursts: [Burst { group: 0b010, intervals: 2 }, Burst { group: 0b001, intervals: 4 }],
   }
 
   stored = Combination { members: [0, 1, 2], is_recommended: true, total: 21_435.27, plan }
-  bursts: List<Mbps> = [104834, 104834, 25939, 25939, 25511, 25149, 12153]
-  results = Results { offers: copy offers, combinations: [stored] }
-  chosen = choose(results, bursts + List<Mbps>.filled(13, 11874), 1) else panic("it has rank 1")
+  results = Results { offers, combinations: [stored] }
+  chosen = choose(results, demand, 1) else panic("it has rank 1")
 
   page = chosen.page([0])
   expect page.total == 21_435.27 and page.forecasts[0].total == 20_591.43

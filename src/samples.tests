@@ -1,5 +1,6 @@
 // Tariffs and traffic for tests.
 import random
+import ./ranking { Offer }
 import ./replay { Replay }
 import ./steering
 import ./tariff { Price, Tariff, Tier, UnbilledPercent }
@@ -26,6 +27,18 @@ pub fn flat(
   commit: Mbps = 0,
 ) -> Tariff {
   tiered(capacity, [(0, price)], unbilled, commit)
+}
+
+// A month that the search by levels can't settle. By itself it finds 21,435.27, as earlier releases
+// did, where 20,591.43 will do.
+pub fn hard_month() -> (List<Offer>, List<Mbps>) {
+  offers: List<Offer> = [
+    Offer { carrier: "a", tariff: tiered(16_604, [(0, 0.72), (3715, 0.01)], unbilled: 25) },
+    Offer { carrier: "b", tariff: flat(101_112, 2.01, unbilled: 10) },
+    Offer { carrier: "c", tariff: flat(137_209, 2.01, unbilled: 0) },
+  ]
+  bursts: List<Mbps> = [104834, 104834, 25939, 25939, 25511, 25149, 12153]
+  (offers, bursts + List<Mbps>.filled(13, 11874))
 }
 
 // A tariff that's small enough to try every routing. Its prices are whole, so nothing is rounded,

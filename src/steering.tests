@@ -1,50 +1,12 @@
 import random
 import ./plain
-import ./samples { flat, fractional_tariff, small_tariff, spiky_month, tiered }
-import ./tariff { Money }
+import ./samples { flat, fractional_tariff, small_tariff, spiky_month, steered, tiered }
 
-fn cost(tariffs: [Tariff], demand: [Mbps]) -> Money {
-  month = Month.new(demand)
-  replay.run(tariffs, month, cheapest_plan(tariffs, month)).total
-}
+const usual_work = 20_000  // About what the search by levels does in its usual cuts.
 
-test "two carriers hide twice as many bursts as one" {
-  demand = List<Mbps>.filled(18, 100) + [900, 1000]
-  expect cost([flat(1000, 1)], demand) == 900
-  expect cost([flat(1000, 1), flat(1000, 50)], demand) == 100
-}
-
-test "a commitment is used before a cheaper carrier is" {
-  expect cost([flat(1000, 1), flat(1000, 2, commit: 60)], [100]) == 160
-}
-
-test "traffic goes to one carrier to reach its discount" {
-  tariffs = [flat(1000, 2), tiered(1000, [(0, 3), (100, 0.5)])]
-  expect cost(tariffs, [100]) == 200 and cost(tariffs, [500]) == 500
-}
-
-test "a dear carrier takes some base traffic when its bursts alone aren't enough" {
-  // There's one unbilled interval each, and the peak takes both. That leaves 120 to be billed.
-  tariffs = [flat(100, 1, unbilled: 25), flat(100, 3, unbilled: 25)]
-  expect cost(tariffs, [200, 120, 10, 10]) == 160
-}
-
-test "each carrier is billed just what the other's burst leaves over" {
-  tariffs = [
-    flat(1000, 2, unbilled: 25, commit: 10),
-    tiered(1000, [(0, 0.5), (45, 0.085)], unbilled: 25),
-  ]
-  expect cost(tariffs, [150, 1350, 60, 1500]) == 761.18  // for 350 Mbps and 500
-}
-
-test "a month with no traffic costs the commitments" {
-  expect cost([flat(0, 1), flat(9, 2, commit: 4)], [0, 0]) == 8
-}
-
-// What the loads of the search's plan cost before rounding, by the tests' own arithmetic.
-fn steered_cost(tariffs: [Tariff], demand: [Mbps]) -> Int {
-  month = Month.new(demand)
-  plain.bill(tariffs, replay.run(tariffs, month, cheapest_plan(tariffs, month)).loads)
+// What the steered loads cost before rounding, by the tests' own arithmetic.
+fn steered_centicents(tariffs: [Tariff], demand: [Mbps]) -> Int {
+  plain.bill(tariffs, steered(tariffs, demand).loads)
 }
 
 fn demand_for(edit rng: random.Rng, tariffs: [Tariff], intervals: Size) -> List<Mbps> {
@@ -52,11 +14,44 @@ fn demand_for(edit rng: random.Rng, tariffs: [Tariff], intervals: Size) -> List<
   List<Mbps>.filled_by(intervals, _ => rng.below(capacity + 1))
 }
 
+test "two carriers hide twice as many bursts as one" {
+  demand = List<Mbps>.filled(18, 100) + [900, 1000]
+  expect steered([flat(1000, 1)], demand).total == 900
+  expect steered([flat(1000, 1), flat(1000, 50)], demand).total == 100
+}
+
+test "a commitment is used before a cheaper carrier is" {
+  expect steered([flat(1000, 1), flat(1000, 2, commit: 60)], [100]).total == 160
+}
+
+test "traffic goes to one carrier to reach its discount" {
+  tariffs = [flat(1000, 2), tiered(1000, [(0, 3), (100, 0.5)])]
+  expect steered(tariffs, [100]).total == 200 and steered(tariffs, [500]).total == 500
+}
+
+test "a dear carrier takes some base traffic when its bursts alone aren't enough" {
+  // There's one unbilled interval each, and the peak takes both. That leaves 120 to be billed.
+  tariffs = [flat(100, 1, unbilled: 25), flat(100, 3, unbilled: 25)]
+  expect steered(tariffs, [200, 120, 10, 10]).total == 160
+}
+
+test "each carrier is billed just what the other's burst leaves over" {
+  tariffs = [
+    flat(1000, 2, unbilled: 25, commit: 10),
+    tiered(1000, [(0, 0.5), (45, 0.085)], unbilled: 25),
+  ]
+  expect steered(tariffs, [150, 1350, 60, 1500]).total == 761.18  // for 350 Mbps and 500
+}
+
+test "a month with no traffic costs the commitments" {
+  expect steered([flat(0, 1), flat(9, 2, commit: 4)], [0, 0]).total == 8
+}
+
 test "up to three carriers cost the least that any routing could" (seed: u64) {
   var rng = random.new(seed)
   tariffs = List.filled_by(each(1..4), _ => small_tariff(edit rng, 4))
   demand = demand_for(edit rng, tariffs, 4)
-  expect cost(tariffs, demand).units * 100 == plain.least_by_routings(tariffs, demand)
+  expect steered(tariffs, demand).total.units * 100 == plain.least_by_routings(tariffs, demand)
 }
 
 test "trying every level finds what trying every routing does" (seed: u64) {
@@ -72,10 +67,8 @@ test "up to three carriers cost the least in longer months, at fractional prices
   (size, max_capacity) = each((1, 40), (2, 40), (3, 12))
   tariffs = List.filled_by(size, _ => fractional_tariff(edit rng, max_capacity))
   demand = demand_for(edit rng, tariffs, 1 + rng.below(24))
-  expect steered_cost(tariffs, demand) == plain.least_by_levels(tariffs, demand)
+  expect steered_centicents(tariffs, demand) == plain.least_by_levels(tariffs, demand)
 }
-
-const usual_work = 20_000  // About what the search by levels does in its usual cuts.
 
 // These months are too small to need the search by sums, so this runs it by itself.
 test "the search by sums finds the least that any routing could cost" {
@@ -100,14 +93,14 @@ test "four carriers find the cheapest levels when every unbilled interval counts
     tiered(7, [(0, 97), (2, 274), (5, 289)], unbilled: 44),
     flat(4, 191, unbilled: 55, commit: 3),
   ]
-  expect cost(tariffs, [16, 15, 13, 13, 11, 10, 9, 9, 8, 6, 3, 2]) == 767
+  expect steered(tariffs, [16, 15, 13, 13, 11, 10, 9, 9, 8, 6, 3, 2]).total == 767
 }
 
 // Each burst takes two of the small carriers, and the large one is billed for the 10,000 that's
 // left.
 test "three small carriers share bursts beside a large one that has no unbilled intervals" {
   tariffs = List.filled(3, flat(10_000, 2, unbilled: 10)) + [flat(100_000, 1, unbilled: 0)]
-  expect cost(tariffs, List<Mbps>.filled(17, 1000) + [30_000, 29_000, 28_000]) == 10_000
+  expect steered(tariffs, List<Mbps>.filled(17, 1000) + [30_000, 29_000, 28_000]).total == 10_000
 }
 
 // These are fixed seeds, since no proof says that four carriers find every cover.
@@ -116,7 +109,7 @@ test "four carriers cost the least in each of a thousand small months" {
   for _ in 0..100 {
     tariffs = List.filled_by(4, _ => fractional_tariff(edit rng, 7))
     demand = demand_for(edit rng, tariffs, 1 + rng.below(16))
-    expect steered_cost(tariffs, demand) == plain.least_by_levels(tariffs, demand)
+    expect steered_centicents(tariffs, demand) == plain.least_by_levels(tariffs, demand)
   }
 }
 
@@ -124,7 +117,7 @@ test "four carriers get the cheapest of all the levels whose bursts can be cover
   var rng = random.new(seed)
   tariffs = List.filled_by(4, _ => small_tariff(edit rng, 7))
   capacity = tariffs.sum(it => Int(it.capacity_mbps))
-  month = Month.new(List<Mbps>.filled_by(12, _ => rng.below(capacity + 1)))
+  month = Month.new(demand_for(edit rng, tariffs, 12))
   allowance = Allowance(tariffs, month)
   found = cost_of(tariffs, cheapest_plan(tariffs, month, max_cuts: 10_000).levels)
   for base in 0..=capacity {
@@ -164,7 +157,7 @@ test "a large month costs at most 1% more than the routing that it was made from
     by_carrier = tariffs.map(tariff => planted_loads(edit rng, tariff, intervals, busy))
     routing = List.filled_by(intervals, at => by_carrier.map(loads => loads[at]))
     demand = routing.map(loads => Mbps(loads.sum()))
-    expect steered_cost(tariffs, demand) * 100 <= plain.bill(tariffs, routing) * 101
+    expect steered_centicents(tariffs, demand) * 100 <= plain.bill(tariffs, routing) * 101
   }
 }
 
@@ -196,7 +189,7 @@ test "a lopsided month costs no more than the routing that it was made from" {
     carriers = List.filled_by(size, _ => lopsided_carrier(edit rng, busy))
     tariffs = carriers.map(it => it.0)
     routing = List.filled_by(20, at => carriers.map(it => it.1[at]))
-    replayed = samples.steered(tariffs, routing.map(loads => Mbps(loads.sum())))
+    replayed = steered(tariffs, routing.map(loads => Mbps(loads.sum())))
     expect plain.cents_for(tariffs, replayed.loads) <= plain.cents_for(tariffs, routing)
   }
 }
@@ -214,7 +207,7 @@ test "the search goes on while its plan may be far too dear" {
     95688565, 95688565, 95688565, 95688563, 95688563, 95688261, 95510960, 95510960, 95312004,
     95311956, 90676766, 90300204, 90101248, 5791446, 5215929, 381735, 381735, 5174, 5174, 0,
   ]
-  expect cost(tariffs, demand) <= 3141.10
+  expect steered(tariffs, demand).total <= 3141.10
 }
 
 // Neither search can settle these, so a tender of such carriers is the slowest to rank.

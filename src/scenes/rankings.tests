@@ -2,7 +2,7 @@
 import json
 import server/scenarios { Reply, kill, start }
 import ../main { with_server }
-import ../samples { flat, tiered }
+import ../samples { flat, hard_month, tiered }
 import ../tariff
 import ./steps {
   TenderBody, enter, invite, open_tender, path_of, post_tender, sign_up, tender_body,
@@ -168,11 +168,9 @@ test "a dear carrier is billed for just the sliver that three carriers' bursts l
 test "three carriers that are the cheapest by a little are ranked first" with scenarios {
   with_server(() => {
     ann = sign_up("ann")
-    bursts: List<Int> = [104834, 104834, 25939, 25939, 25511, 25149, 12153]
-    path = open_tender(ann, repeated(bursts + List.filled(13, 11874), each(1, 446)))
-    _ = enter(ann, path, "a", tiered(16_604, [(0, 0.72), (3715, 0.01)], unbilled: 25))
-    _ = enter(ann, path, "b", flat(101_112, 2.01, unbilled: 10))
-    _ = enter(ann, path, "c", flat(137_209, 2.01, unbilled: 0))
+    (offers, demand) = hard_month()
+    path = open_tender(ann, repeated(demand.map(mbps => Int(mbps)), each(1, 446)))
+    for offer in offers { _ = enter(ann, path, offer.carrier, offer.tariff) }
     _ = enter(ann, path, "d", flat(120_000, 0.175, unbilled: 0, commit: 120_000))
     wait_for_results(ann, path)
 

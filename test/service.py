@@ -2,6 +2,7 @@
 
 They need the program's path in PROGRAM, a free port in PORT and that port's address in URL.
 """
+import itertools
 import json
 import math
 import os
@@ -14,6 +15,7 @@ from datetime import datetime, timezone
 from decimal import Decimal
 
 INTERVALS, CARRIERS, TIERS, PEAK = 8928, 16, 10, 1_000_000_000
+QUOTA = 100  # A buyer's tenders.
 PASSWORD = "a long password"
 DAY = 86_400
 
@@ -79,10 +81,19 @@ def join(name):
     return call(None, "POST", "/join", {"name": name, "password": PASSWORD})["token"]
 
 
+def log_in(name):
+    return call(None, "POST", "/login", {"name": name, "password": PASSWORD})["token"]
+
+
 def terms(traffic, deadline, max_carriers=3):
     """A tender's body. The deadline is in seconds, as `time.time` gives them."""
     closes_at = datetime.fromtimestamp(deadline, timezone.utc).isoformat()
     return {"title": "Transit", "closes_at": closes_at, "max_carriers": max_carriers, "traffic_mbps": traffic}
+
+
+def filler(max_carriers=3):
+    """The body of a full month of zeros that closes tomorrow. It's encoded once, to be sent many times."""
+    return json.dumps(terms([0] * INTERVALS, time.time() + DAY, max_carriers)).encode()
 
 
 def open_tender(buyer, traffic, deadline, max_carriers=3):
@@ -111,11 +122,15 @@ def listed(buyer):
     return {f"/tenders/{it['id']}" for it in call(buyer, "GET", "/tenders")["tenders"]}
 
 
-def open_until_full(buyer, body):
-    """Opens tenders up to the buyer's quota or the first 507, and returns their paths."""
-    data, paths = json.dumps(body).encode(), []
-    while len(paths) < 100:
-        status, reply = send(buyer, "POST", "/tenders", data)
+def fillers(max_carriers=3):
+    return itertools.repeat(filler(max_carriers))
+
+
+def open_until_full(buyer, bodies):
+    """Opens a tender for each body, up to the buyer's quota or the first 507, and returns their paths."""
+    paths = []
+    for body in itertools.islice(bodies, QUOTA):
+        status, reply = send(buyer, "POST", "/tenders", body)
         if status == 507:
             break
         assert status == 201, f"a new tender got {status}: {reply}"

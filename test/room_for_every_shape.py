@@ -10,14 +10,15 @@ import time
 from concurrent.futures import ProcessPoolExecutor
 
 from service import (
-    CARRIERS, INTERVALS, PASSWORD, TIERS, Server, call, enter, in_parallel, join, listed, send, terms, wait_for,
+    CARRIERS, INTERVALS, QUOTA, TIERS, Server, call, enter, in_parallel, join, listed, log_in, open_until_full,
+    terms, wait_for,
 )
 
 # The least and most samples, and the choices of max_carriers.
 SHAPES = [(1, INTERVALS, [2]), (8193, INTERVALS, [3]), (100, 200, [3, 4]), (1, 20, [2, 3, 4])]
 
 
-def make_tariff(rng):
+def make_tiny_tariff(rng):
     """Any one carrier can carry the peak, so the ranking has every combination."""
     return {
         "capacity_mbps": 20,
@@ -27,33 +28,31 @@ def make_tariff(rng):
     }
 
 
-def fill_with_tenders(rng, shape, deadline):
-    """Returns each buyer's token, and its tenders."""
+def longest_name(name):
+    return name.ljust(64, "x")
+
+
+def drawn_bodies(rng, shape, deadline):
     least, most, sizes = shape
-    opened = {}
-    for number in range(10):
-        buyer = join(f"buyer{number}".ljust(64, "x"))
-        opened[buyer] = []
-        for _ in range(100):
-            traffic = rng.choices(range(21), k=rng.randint(least, most))
-            body = terms(traffic, deadline, rng.choice(sizes)) | {"title": "\U0001f4c8" * 200}
-            status, reply = send(buyer, "POST", "/tenders", body)
-            if status == 507:
-                return opened
-            assert status == 201, f"a new tender got {status}: {reply}"
-            opened[buyer].append(f"/tenders/{reply['id']}")
-    return opened
+    while True:
+        traffic = rng.choices(range(21), k=rng.randint(least, most))
+        yield terms(traffic, deadline, rng.choice(sizes)) | {"title": "\U0001f4c8" * 200}
 
 
 def play(number):
     port = int(os.environ["PORT"]) + number
     os.environ.update(PORT=str(port), URL=f"http://127.0.0.1:{port}")
     rng = random.Random(number)
-    tariffs = {f"carrier{i}".ljust(64, "x"): make_tariff(rng) for i in range(CARRIERS)}
+    tariffs = {longest_name(f"carrier{i}"): make_tiny_tariff(rng) for i in range(CARRIERS)}
     with Server(STET_MEMORY="64M", DATA=f"data{number}") as server:
         tokens = {name: join(name) for name in tariffs}
         deadline = time.time() + 40
-        opened = fill_with_tenders(rng, SHAPES[number], deadline)
+        bodies, opened = drawn_bodies(rng, SHAPES[number], deadline), {}
+        for i in range(10):
+            buyer = join(longest_name(f"buyer{i}"))
+            opened[buyer] = open_until_full(buyer, bodies)
+            if len(opened[buyer]) < QUOTA:
+                break
         tenders = [(buyer, path) for buyer, paths in opened.items() for path in paths]
         assert tenders, "no tender was accepted"
 
@@ -72,7 +71,7 @@ def play(number):
         assert rankings() == before
 
         # It still has room for a login, and for a whole tender in place of one that's deleted.
-        buyer = call(None, "POST", "/login", {"name": "buyer0".ljust(64, "x"), "password": PASSWORD})["token"]
+        buyer = log_in(longest_name("buyer0"))
         path = tenders[0][1]
         body = terms(call(buyer, "GET", f"{path}/traffic")["traffic_mbps"], time.time() + 3600,
                      call(buyer, "GET", path)["max_carriers"])

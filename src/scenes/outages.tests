@@ -2,7 +2,10 @@
 import server/scenarios { Reply, TestClient }
 import ../main { with_server }
 import ../samples { flat }
-import ./steps { enter, open_readme_tender, open_tender, sign_up, wait_for_results }
+import ../tariff
+import ./steps {
+  enter, expect_bad_field, open_readme_tender, open_tender, sign_up, wait_for_results,
+}
 
 // Rank 1 will be all three carriers at 90.00, and rank 2 north and west. Returns the tender's path,
 // and west.
@@ -109,8 +112,7 @@ test "an outage's missing or bad parameter is named" with scenarios {
   with_three_way_ranking((ann, ranking) => {
     for (query, field) in bad_outages {
       for route in ["outage", "outage/schedule"] {
-        refused = ann.get("{ranking}/2/{route}?{query}")
-        expect refused.status() == 400 and refused.text_at("field") == field
+        expect_bad_field(ann.get("{ranking}/2/{route}?{query}"), field)
       }
     }
   })
@@ -168,8 +170,7 @@ test "each row shows its worst outage when it's asked for, and is otherwise the 
 test "the length of the worst outages has to fit the month, even for an empty page" with scenarios {
   with_three_way_ranking((ann, ranking) => {
     for length in ["5", "0", "-1", "1.5", "", "5&offset=99"] {
-      refused = ann.get("{ranking}?outage_intervals={length}")
-      expect refused.status() == 400 and refused.text_at("field") == "outage_intervals"
+      expect_bad_field(ann.get("{ranking}?outage_intervals={length}"), "outage_intervals")
     }
   })
 }
@@ -188,5 +189,51 @@ test "README.md's tender replays its worst outage at the total that was shown" w
     expect worst.json_at("total") == "1646.33" and invoice_totals(worst) == ["1620.00", "26.33"]
     mild = cdn.get("{path}/combinations/1/outage?carrier=north&start=0&intervals=1")
     expect mild.json_at("total") == "47.18"
+  })
+}
+
+test "a malformed parameter is refused first, and one that doesn't fit the tender last"
+    with scenarios {
+  with_server(() => {
+    cdn = sign_up("cdn")
+    (path, north) = open_readme_tender(cdn)
+    route = "{path}/combinations/1/{each("outage", "outage/schedule")}"
+    for caller in [cdn, north] {
+      expect_bad_field(caller.get("{route}?carrier=north&start=x&intervals=1"), "start")
+    }
+
+    unfitting = "{route}?carrier=west&start=9&intervals=9"
+    early = cdn.get(unfitting)
+    expect early.status() == 409 and early.text_at("error") == "not_ranked"
+    expect north.get(unfitting).status() == 404
+
+    wait_for_results(cdn, path)
+    expect_bad_field(cdn.get(unfitting), "carrier")
+    expect north.get(unfitting).status() == 404
+    expect_bad_field(cdn.get("{route}?carrier=north&start=9&intervals=9"), "start")
+  })
+}
+
+test "names decide between schedules of the same cost, and so decide the worst outage"
+    with scenarios {
+  (percents, last_loads, worst) = each(
+    ([50, 25], "[700,100]", `{"carrier":"south","start":1,"total":1500.00}`),
+    ([25, 50], "[100,700]", `{"carrier":"south","start":3,"total":4000.00}`),
+  )
+
+  with_server(() => {
+    cdn = sign_up("cdn")
+    path = open_tender(cdn, [800, 200, 200, 800])
+    for i, name in ["north", "south"] {
+      _ = enter(cdn, path, name, flat(1000, 5, unbilled: tariff.Percent(percents[i]), commit: 100))
+    }
+
+    wait_for_results(cdn, path)
+    ranking = cdn.get("{path}/combinations?outage_intervals=1")
+    expect ranking.json_at("combinations.0.carriers") == `["north","south"]`
+    expect ranking.json_at("combinations.0.total") == "1000.00"
+    expect ranking.json_at("combinations.0.worst_outage") == worst
+    expect cdn.get("{path}/combinations/1/schedule").json_at("loads_mbps")
+      == "[[700,100],[100,100],[100,100],{last_loads}]"
   })
 }

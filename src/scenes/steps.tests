@@ -91,6 +91,12 @@ pub fn open_readme_tender(buyer: TestClient) -> (Text, TestClient) {
   (path, north)
 }
 
+// Replies.
+
+pub fn expect_bad_field(refused: Reply, field: Str) {
+  expect refused.status() == 400 and refused.text_at("field") == field
+}
+
 // What a carrier gets from every route that reads, or that names this tender.
 pub fn every_reply(carrier: TestClient, path: Str) -> List<Text> {
   var replies = List<Text>()

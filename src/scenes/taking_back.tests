@@ -6,8 +6,8 @@ import server/two_worlds
 import ../main { with_server }
 import ../samples { flat }
 import ./steps {
-  enter, every_reply, invite, open_readme_tender, open_tender, seal, sign_up, take_back,
-  wait_for_results,
+  enter, every_reply, expect_bad_field, invite, open_readme_tender, open_tender, seal, sign_up,
+  take_back, wait_for_results,
 }
 
 // Each carrier that's listed, and whether it has sealed. They're in the order that they joined.
@@ -62,10 +62,7 @@ test "the name to take back has to be sent, and spelled as it's listed" with sce
     (_, west) = (sign_up("n0rth"), sign_up("west"))
     expect invite(cdn, path, "n0rth").status() == 201
     for name in ["N0RTH", "nobody", ""] { expect take_back(cdn, path, name).status() == 404 }
-    for caller in [cdn, north, west] {
-      unnamed = caller.delete("{path}/carriers")
-      expect unnamed.status() == 400 and unnamed.text_at("field") == "name"
-    }
+    for caller in [cdn, north, west] { expect_bad_field(caller.delete("{path}/carriers"), "name") }
 
     expect carriers_of(cdn, path) == both_sealed + [("n0rth", false)]
   })

@@ -3,7 +3,9 @@ import json
 import time
 import server/scenarios { day, kill, start }
 import ../main { with_server }
-import ./steps { TenderBody, invite, open_tender, path_of, post_tender, sign_up, tender_body }
+import ./steps {
+  TenderBody, expect_bad_field, invite, open_tender, path_of, post_tender, sign_up, tender_body,
+}
 
 fn closing_at(closes_at: Str) -> TenderBody { TenderBody { ..tender_body([5]), closes_at } }
 
@@ -33,16 +35,14 @@ test "a tender is opened once for each idempotency key, even across a crash" wit
 
 test "a tender has to close in the future" with scenarios {
   with_server(() => {
-    refused = post_tender(sign_up("ann"), tender_body(closes_in: 0s))
-    expect refused.status() == 400 and refused.text_at("field") == "closes_at"
+    expect_bad_field(post_tender(sign_up("ann"), tender_body(closes_in: 0s)), "closes_at")
   })
 }
 
 test "a tender can't close after the year 9999 in UTC" with scenarios {
   with_server(() => {
     ann = sign_up("ann")
-    refused = post_tender(ann, closing_at("9999-12-31T23:59:59-05:00"))
-    expect refused.status() == 400 and refused.text_at("field") == "closes_at"
+    expect_bad_field(post_tender(ann, closing_at("9999-12-31T23:59:59-05:00")), "closes_at")
     expect post_tender(ann, closing_at("9999-12-31T23:59:59.999999Z")).status() == 201
   })
 }
@@ -76,5 +76,30 @@ test "traffic has to be one month at most, of samples that are in range" with sc
     largest = List<Int>.filled(8928, 1_000_000_000)
     expect ann.get("{open_tender(ann, largest)}/traffic").json_at("traffic_mbps")
       == json.encode(largest)
+  })
+}
+
+test "a title has 1 to 200 characters, however many bytes they take" with scenarios {
+  with_server(() => {
+    ann = sign_up("ann")
+    for title in ["", "a".repeat(201)] {
+      expect_bad_field(post_tender(ann, TenderBody { ..tender_body(), title }), "title")
+    }
+
+    expect post_tender(ann, TenderBody { ..tender_body(), title: "é".repeat(200) }).status() == 201
+  })
+}
+
+test "a tender can't allow fewer than two carriers, or more than four" with scenarios {
+  with_server(() => {
+    body = TenderBody { ..tender_body(), max_carriers: each(1, 5) }
+    expect_bad_field(post_tender(sign_up("ann"), body), "max_carriers")
+  })
+}
+
+test "a sample that isn't a whole number is named" with scenarios {
+  with_server(() => {
+    body = json.encode(tender_body([4, 5])).replace("[4,5]", each("[4,1.5]", "[4,null]"))
+    expect_bad_field(sign_up("ann").post("/tenders", body), "traffic_mbps[1]")
   })
 }

@@ -15,6 +15,7 @@ import ./floors { Curve }
 import ./replay { Burst, Plan, group_sums }
 import ./tariff { Tariff, exact_cost }
 import ./traffic { Mbps, Month }
+import ./work { Meter }
 
 // The search by levels gives up after this many cuts. It's a count and not a time, so that the same
 // tender always gets the same ranking.
@@ -30,18 +31,17 @@ fn is_cheaper(a: Region, b: Region) -> Bool { a.floor.cost < b.floor.cost }
 type Search {
   tariffs: [Tariff],
   capacity_sums: List<Int>,  // By group.
-  allowance: Allowance,
+  meter: Meter,
   best: Plan,
   best_cost: Int,
   regions: Heap<Region> = Heap(),
-  work: Int = 0,  // How many times it has tried to cover the bursts, which is most of its time.
 }
 
 pub fn cheapest_plan(tariffs: [Tariff], month: Month, max_cuts: Size = usual_cuts) -> Plan {
   require replay.can_carry(tariffs, month)
 
   var search = Search(tariffs, month)
-  if not search.by_levels(max_cuts) { search.by_sums(search.work) }
+  if not search.by_levels(max_cuts) { search.by_sums(search.meter.work) }
   search.best
 }
 
@@ -50,7 +50,7 @@ fn Search.new(tariffs: [Tariff], month: Month) -> Search {
   Search {
     tariffs,
     capacity_sums: group_sums(capacities.map(it => Int(it))),
-    allowance: Allowance(tariffs, month),
+    meter: Meter(Allowance(tariffs, month)),
     best: Plan { levels: capacities, bursts: [] },
     best_cost: cost_of(tariffs, capacities),
   }
@@ -87,13 +87,11 @@ fn Search.headrooms(self, levels: [Mbps]) -> List<Int> {
 }
 
 fn Search.may_cover(edit self, levels: [Mbps]) -> Bool {
-  @work += 1
-  @allowance.may_cover(total(levels), @headrooms(levels))
+  @meter.may_cover(total(levels), @headrooms(levels))
 }
 
 fn Search.cover(edit self, levels: [Mbps]) -> List<Burst>? {
-  @work += 1
-  @allowance.cover(total(levels), @headrooms(levels))
+  @meter.cover(total(levels), @headrooms(levels))
 }
 
 // Keeps these levels if they're the best so far. Returns false if they're cheaper but don't work.
@@ -148,10 +146,7 @@ fn Search.explore(edit self, from: [Mbps], to: [Mbps]) {
   low = List<Mbps>.filled_by(from.size, i => @needed(high, i, from[i]))
 
   headrooms = @headrooms(low)
-  base = least(total(low), total(high), tried => {
-    @work += 1
-    @allowance.may_cover(tried, headrooms)
-  })
+  base = least(total(low), total(high), tried => @meter.may_cover(tried, headrooms))
 
   floor = cheapest_split(@tariffs, base, low, high)
   if floor.cost >= @best_cost or @offer(floor.levels) { return }

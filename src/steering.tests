@@ -226,9 +226,9 @@ test "carriers that are alike, with prices that zigzag, take under three times t
 
   var search = Search(tariffs, month)
   expect not search.by_levels(usual_cuts)
-  first_work = search.work
+  first_work = search.meter.work
   search.by_sums(first_work)
-  expect search.work < 3 * first_work
+  expect search.meter.work < 3 * first_work
 }
 
 type FewTariffs = List<Tariff> where 1 <= it.size <= 4

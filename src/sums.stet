@@ -14,19 +14,8 @@ data Cell { ranges: Ranges, floor: Priced }
 
 fn has_lower_floor(a: Cell, b: Cell) -> Bool { a.floor.cost < b.floor.cost }
 
-// How much work this search may do, in percent of the first search's. It depends on how far above
-// the floor the best plan still is. A plan is seldom twice the floor for long, so the last share
-// hardly adds to a tender's time.
-fn share_of_work(best_cost: Int, floor: Int) -> Int {
-  gap = best_cost - floor
-  if gap <= floor / 200 { 100 } else if gap <= floor { 170 } else { 2000 }
-}
-
-// Finding a cell's floor takes about as long as this much other work.
-const work_of_floor = 40
-
 fn Search.by_sums(edit self, first_work: Int) {
-  began = @work
+  began = @meter.work
   var cells = Heap<Cell>()
   @add_cell(edit cells, Ranges {
     low: group_sums(@tariffs.map(it => Int(it.commit_mbps))),
@@ -37,7 +26,7 @@ fn Search.by_sums(edit self, first_work: Int) {
     // The first search's floor may be the higher, since it needs no curves.
     floor = max(cell.floor.cost, @regions.peek()?.floor.cost else 0)
     if floor >= @best_cost { return }
-    if (@work - began) * 100 >= first_work * share_of_work(@best_cost, floor) { return }
+    if work.has_had_its_share(@meter.work - began, first_work, @best_cost, floor) { return }
     @repair(cell.floor)
     (group, sum) = @where_to_cut(cell) else continue
     var below = copy cell.ranges, above = copy cell.ranges
@@ -50,10 +39,9 @@ fn Search.by_sums(edit self, first_work: Int) {
 
 // Whether the bursts might be covered if each group's levels could add up to its sum here.
 fn Search.may_cover_sums(edit self, sums: [Int]) -> Bool {
-  @work += 1
   everyone = sums.size - 1
   reaches = List.filled_by(sums.size, group => @capacity_sums[group] + sums[everyone - group])
-  @allowance.may_cover_with(reaches)
+  @meter.may_cover_with(reaches)
 }
 
 // The most that each group's sum can be, if this group's is no more than `sum`.
@@ -102,8 +90,7 @@ fn Search.curves(self, ranges: Ranges) -> List<Curve> {
 fn Search.add_cell(edit self, edit cells: Heap<Cell>, take given: Ranges) {
   ranges = @trimmed(given) else return
   curves = @curves(ranges)
-  @work += work_of_floor
-  levels = floors.cheapest_levels(curves, ranges.low) else return
+  levels = @meter.cheapest_levels(curves, ranges.low) else return
   cost = List.filled_by(curves.size, i => curves[i].cost(levels[i])).sum()
   _ = @keep(levels)
   if cost < @best_cost {

@@ -67,21 +67,21 @@ fn moves_of(carriers: Size) -> List<Move> {
 
 const moves_by_size: List<List<Move>> = List.filled_by(largest_combination + 1, moves_of)
 
-// `least` has a sum for each group. Returns none if even the highest levels fall short of one.
-pub fn cheapest_levels(curves: [Curve], least: [Int]) -> List<Mbps>? {
+// `needed_sums` has one for each group. Returns none if even the highest levels fall short of one.
+pub fn cheapest_levels(curves: [Curve], needed_sums: [Int]) -> List<Mbps>? {
   var sums = group_sums(curves.map(it => Int(it.high)))
   for group, sum in sums {
-    if sum < least[group] { return none }
+    if sum < needed_sums[group] { return none }
   }
 
   // It starts from the top with long steps, and halves them whenever no move saves anything.
   var step = 1
   for i, curve in curves {
-    while step * 2 <= curve.high - least[1 << i] { step *= 2 }
+    while step * 2 <= curve.high - needed_sums[1 << i] { step *= 2 }
   }
 
   while step > 0 {
-    if best_move(curves, least, sums, step) is some(move) {
+    if best_move(curves, needed_sums, sums, step) is some(move) {
       for group, steps in move.sums { sums[group] += steps * step }
     } else {
       step /= 2
@@ -92,7 +92,7 @@ pub fn cheapest_levels(curves: [Curve], least: [Int]) -> List<Mbps>? {
 }
 
 // The move that saves the most, of those that keep every sum within its limits.
-fn best_move(curves: [Curve], least: [Int], sums: [Int], step: Int) -> read Move? {
+fn best_move(curves: [Curve], needed_sums: [Int], sums: [Int], step: Int) -> read Move? {
   var savings = [[0; 5]; largest_combination]
   for i, curve in curves {
     (level, cost) = (sums[1 << i], curve.cost(sums[1 << i]))
@@ -106,15 +106,17 @@ fn best_move(curves: [Curve], least: [Int], sums: [Int], step: Int) -> read Move
   for at, move in moves {
     var saving = 0
     for i, steps in move.levels { saving += savings[i][steps + 2] }
-    if saving > most and move.is_allowed(curves, least, sums, step) { (best, most) = (at, saving) }
+    if saving > most and move.is_allowed(curves, needed_sums, sums, step) {
+      (best, most) = (at, saving)
+    }
   }
 
   moves[try best]
 }
 
-fn Move.is_allowed(self, curves: [Curve], least: [Int], sums: [Int], step: Int) -> Bool {
+fn Move.is_allowed(self, curves: [Curve], needed_sums: [Int], sums: [Int], step: Int) -> Bool {
   for group, steps in @sums {
-    if sums[group] + steps * step < least[group] { return false }
+    if sums[group] + steps * step < needed_sums[group] { return false }
   }
 
   for i, steps in @levels {

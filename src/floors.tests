@@ -30,10 +30,10 @@ fn cost_on(curves: [Curve], levels: [Mbps]) -> Int {
   List.filled_by(curves.size, i => curves[i].cost(levels[i])).sum()
 }
 
-fn meets(levels: [Mbps], least: [Int]) -> Bool {
+fn meets(levels: [Mbps], needed_sums: [Int]) -> Bool {
   List
-    .filled_by(least.size, group => {
-      List.filled_by(levels.size, i => levels[i] * ((group >> i) & 1)).sum() >= least[group]
+    .filled_by(needed_sums.size, group => {
+      List.filled_by(levels.size, i => levels[i] * ((group >> i) & 1)).sum() >= needed_sums[group]
     })
     .all(is_met => is_met)
 }
@@ -45,12 +45,14 @@ test "the levels are the cheapest of all that give each group its sum" {
     tariffs = List.filled_by(size, _ => Tariff { ..fractional_tariff(edit rng, 9), commit_mbps: 0 })
     curves = tariffs.map(it => Curve(it, 0, it.capacity_mbps))
     capacities = group_sums(tariffs.map(it => Int(it.capacity_mbps)))
-    least = capacities.map(sum => rng.below(sum * 2 / 3 + 1))
+    needed_sums = capacities.map(sum => rng.below(sum * 2 / 3 + 1))
     costs = List
       .filled_by(capacities[capacities.size - 1] + 1, base => plain.every_split(tariffs, base))
-      .flat_map(splits => splits.filter(it => meets(it, least)).map(it => cost_on(curves, it)))
-    levels = cheapest_levels(curves, least) else panic("the capacities meet every sum")
-    expect meets(levels, least) and some(cost_on(curves, levels)) == costs.min()
+      .flat_map(
+        splits => splits.filter(it => meets(it, needed_sums)).map(it => cost_on(curves, it))
+      )
+    levels = cheapest_levels(curves, needed_sums) else panic("the capacities meet every sum")
+    expect meets(levels, needed_sums) and some(cost_on(curves, levels)) == costs.min()
   }
 }
 

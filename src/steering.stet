@@ -21,12 +21,19 @@ import ./work { Meter }
 // tender always gets the same ranking.
 pub const usual_cuts = 200
 
-data Priced { levels: List<Mbps>, cost: Int }
+data PricedLevels { levels: List<Mbps>, cost: Int }
 
-// Every choice of levels from `low` to `high`, and a floor under their cost.
-data Region { low: List<Mbps>, high: List<Mbps>, floor: Priced }
+// The search by levels has a range for each carrier's level, and the search by sums has one for
+// each group's sum.
+data Ranges<T> { low: List<T>, high: List<T> }
 
-fn is_cheaper(a: Region, b: Region) -> Bool { a.floor.cost < b.floor.cost }
+// Every choice of levels within some ranges, and a floor under their cost.
+data Region<T> { ranges: Ranges<T>, floor: PricedLevels }
+
+fn has_lower_floor<T>(a: Region<T>, b: Region<T>) -> Bool { a.floor.cost < b.floor.cost }
+
+// What the first search tells the second: the floor that it reached, and the work that it did.
+data Unsettled { floor: Int, work: Int }
 
 type Search {
   tariffs: [Tariff],
@@ -34,14 +41,13 @@ type Search {
   meter: Meter,
   best: Plan,
   best_cost: Int,
-  regions: Heap<Region> = Heap(),
 }
 
 pub fn cheapest_plan(tariffs: [Tariff], month: Month, max_cuts: Size = usual_cuts) -> Plan {
   require replay.can_carry(tariffs, month)
 
   var search = Search(tariffs, month)
-  if not search.by_levels(max_cuts) { search.by_sums(search.meter.work) }
+  if search.by_levels(max_cuts) is some(unsettled) { search.by_sums(unsettled) }
   search.best
 }
 
@@ -56,18 +62,23 @@ fn Search.new(tariffs: [Tariff], month: Month) -> Search {
   }
 }
 
-// Returns false if there may still be a cheaper plan.
-fn Search.by_levels(edit self, max_cuts: Size) -> Bool {
+// Returns none if it settles the month, so that there's no cheaper plan to look for.
+fn Search.by_levels(edit self, max_cuts: Size) -> Unsettled? {
   // A commitment is paid for anyway, so no level needs to be below it.
-  @explore(@tariffs.map(it => it.commit_mbps), @tariffs.map(it => it.capacity_mbps))
+  var regions = Heap<Region<Mbps>>()
+  @explore_levels(
+    edit regions,
+    @tariffs.map(it => it.commit_mbps),
+    @tariffs.map(it => it.capacity_mbps),
+  )
   for _ in 0..max_cuts {
-    region = @regions.pop(is_cheaper) else return true
-    if region.floor.cost >= @best_cost { return true }
+    region = regions.pop(has_lower_floor) else return none
+    if region.floor.cost >= @best_cost { return none }
     @repair(region.floor)
-    @cut(region)
+    @cut_levels(edit regions, region)
   }
 
-  false
+  Unsettled { floor: regions.peek()?.floor.cost else 0, work: @meter.work }
 }
 
 fn cost_of(tariffs: [Tariff], levels: [Mbps]) -> Int {
@@ -110,7 +121,7 @@ fn Search.offer(edit self, levels: [Mbps]) -> Bool {
   var lowered = copy levels
   for i, tariff in @tariffs {
     // `may_cover` can be too hopeful about four carriers, so this asks for a real cover.
-    level = least(
+    level = first_passing(
       tariff.commit_mbps,
       lowered[i],
       tried => @cover(with_level(lowered, i, tried)) is not none,
@@ -123,49 +134,57 @@ fn Search.offer(edit self, levels: [Mbps]) -> Bool {
 }
 
 // How high one carrier's level can go while these levels still beat the best plan.
-fn Search.affordable(self, priced: Priced, carrier: Size) -> Mbps {
+fn Search.affordable(self, priced: PricedLevels, carrier: Size) -> Mbps {
   require priced.cost < @best_cost
 
   (tariff, level) = (@tariffs[carrier], priced.levels[carrier])
   budget = @best_cost - priced.cost + tariff.unrounded_cost(level)
-  least(level, tariff.capacity_mbps + 1, tried => tariff.unrounded_cost(tried) >= budget) - 1
+  first_passing(level, tariff.capacity_mbps + 1, tried => tariff.unrounded_cost(tried) >= budget)
+    - 1
+}
+
+// How high each level can go, with the others at their lowest, and still beat the best plan.
+// Returns none if even the lowest levels don't.
+fn Search.ceilings(self, lowest: [Mbps]) -> List<Mbps>? {
+  cheapest = PricedLevels { levels: copy lowest, cost: cost_of(@tariffs, lowest) }
+  if cheapest.cost >= @best_cost { return none }
+  List.filled_by(lowest.size, i => @affordable(cheapest, i))
 }
 
 // How low one carrier's level can go, down to `low`, while these levels may still cover the bursts.
 fn Search.needed(edit self, levels: [Mbps], carrier: Size, low: Mbps) -> Mbps {
   if @may_cover(with_level(levels, carrier, low)) { return low }
-  least(low, levels[carrier], tried => @may_cover(with_level(levels, carrier, tried)))
+  first_passing(low, levels[carrier], tried => @may_cover(with_level(levels, carrier, tried)))
 }
 
 // Trims a region to the levels that could improve on the best plan, and then bounds its cost.
-fn Search.explore(edit self, from: [Mbps], to: [Mbps]) {
-  cheapest = Priced { levels: copy from, cost: cost_of(@tariffs, from) }
-  if cheapest.cost >= @best_cost { return }
-  high = List<Mbps>.filled_by(to.size, i => min(to[i], @affordable(cheapest, i)))
+fn Search.explore_levels(edit self, edit regions: Heap<Region<Mbps>>, from: [Mbps], to: [Mbps]) {
+  var high = @ceilings(from) else return
+  for i, limit in to { high[i] = min(high[i], limit) }
   if not @may_cover(high) { return }
   low = List<Mbps>.filled_by(from.size, i => @needed(high, i, from[i]))
 
   headrooms = @headrooms(low)
-  base = least(total(low), total(high), tried => @meter.may_cover(tried, headrooms))
+  base = first_passing(total(low), total(high), tried => @meter.may_cover(tried, headrooms))
 
   floor = cheapest_split(@tariffs, base, low, high)
   if floor.cost >= @best_cost or @offer(floor.levels) { return }
-  @regions.push(Region { low, high, floor }, is_cheaper)
+  regions.push(Region { ranges: Ranges { low, high }, floor }, has_lower_floor)
 }
 
 // Cuts at the carrier whose headroom was overstated the most.
-fn Search.cut(edit self, region: Region) {
-  Region { low, high, floor } = region
+fn Search.cut_levels(edit self, edit regions: Heap<Region<Mbps>>, region: Region<Mbps>) {
+  Region { ranges: Ranges { low, high }, floor } = region
   carriers = List.filled_by(low.size, i => i).filter(i => low[i] < high[i])
   widest = carriers.max_by(i => floor.levels[i] - low[i]) else return
   middle = (low[widest] + floor.levels[widest]) / 2
-  @explore(low, with_level(high, widest, middle))
-  @explore(with_level(low, widest, middle + 1), high)
+  @explore_levels(edit regions, low, with_level(high, widest, middle))
+  @explore_levels(edit regions, with_level(low, widest, middle + 1), high)
 }
 
 // Tries raising each level alone until the bursts are covered, so that there's a good plan in hand
 // whenever the search stops.
-fn Search.repair(edit self, floor: Priced) {
+fn Search.repair(edit self, floor: PricedLevels) {
   for i, level in floor.levels {
     if floor.cost >= @best_cost { return }
     highest = with_level(floor.levels, i, @affordable(floor, i))
@@ -182,7 +201,7 @@ fn with_level(levels: [Mbps], carrier: Size, level: Mbps) -> List<Mbps> {
 
 // The least number from `from` on that passes, or `to` if none before it does. Once one passes, all
 // of the later ones have to.
-fn least(from: Int, to: Int, passes: fn(Int) -> Bool) -> Int {
+fn first_passing(from: Int, to: Int, passes: fn(Int) -> Bool) -> Int {
   var low = from, high = to
   while low < high {
     middle = (low + high) / 2
@@ -195,11 +214,11 @@ fn least(from: Int, to: Int, passes: fn(Int) -> Bool) -> Int {
 // The cheapest levels from `low` to `high` that add up to `base`. Traffic can be moved between two
 // carriers at no extra cost until one of them reaches a limit or a dearer tier. So there's a
 // cheapest split in which all but one carrier stop at such a corner, and this tries each of those.
-fn cheapest_split(tariffs: [Tariff], base: Int, low: [Mbps], high: [Mbps]) -> Priced {
+fn cheapest_split(tariffs: [Tariff], base: Int, low: [Mbps], high: [Mbps]) -> PricedLevels {
   require total(low) <= base <= total(high)
 
   corners = List.filled_by(tariffs.size, i => corners_of(tariffs[i], low[i], high[i]))
-  var best = Priced { levels: copy high, cost: cost_of(tariffs, high) }, levels = copy low
+  var best = PricedLevels { levels: copy high, cost: cost_of(tariffs, high) }, levels = copy low
   for last in 0..tariffs.size {
     var choices = 1
     for i in 0..tariffs.size {
@@ -220,7 +239,7 @@ fn cheapest_split(tariffs: [Tariff], base: Int, low: [Mbps], high: [Mbps]) -> Pr
       if left < low[last] or left > high[last] { continue }
       levels[last] = left
       cost += tariffs[last].unrounded_cost(left)
-      if cost < best.cost { best = Priced { levels, cost } }
+      if cost < best.cost { best = PricedLevels { levels, cost } }
     }
   }
 

@@ -2,7 +2,8 @@ import random
 import ./plain
 import ./samples { flat, fractional_tariff, small_tariff, spiky_month, steered, tiered }
 
-const usual_work = 20_000  // About what the search by levels does in its usual cuts.
+// This lets the search by sums run by itself, for about as long as it would after the usual cuts.
+const from_scratch = Unsettled { floor: 0, work: 20_000 }
 
 // What the steered loads cost before rounding, by the tests' own arithmetic.
 fn steered_centicents(tariffs: [Tariff], demand: [Mbps]) -> Int {
@@ -79,7 +80,7 @@ test "the search by sums finds the least that any routing could cost" {
     demand = demand_for(edit rng, tariffs, 1 + rng.below(16))
     month = Month.new(demand)
     var search = Search(tariffs, month)
-    search.by_sums(usual_work)
+    search.by_sums(from_scratch)
     expect plain.bill(tariffs, replay.run(tariffs, month, search.best).loads)
       == plain.least_by_levels(tariffs, demand)
   }
@@ -225,10 +226,9 @@ test "carriers that are alike, with prices that zigzag, take under three times t
   })
 
   var search = Search(tariffs, month)
-  expect not search.by_levels(usual_cuts)
-  first_work = search.meter.work
-  search.by_sums(first_work)
-  expect search.meter.work < 3 * first_work
+  first = search.by_levels(usual_cuts) else panic("the first search settled it")
+  search.by_sums(first)
+  expect search.meter.work < 3 * first.work
 }
 
 type FewTariffs = List<Tariff> where 1 <= it.size <= 4
@@ -245,7 +245,7 @@ test "any tariffs that can be sealed are steered, and billed no more than was pl
 
   // Few of these months need the search by sums, so it's also run by itself.
   var alone = Search(tariffs, month)
-  alone.by_sums(usual_work)
+  alone.by_sums(from_scratch)
   for plan in [cheapest_plan(tariffs, month), alone.best] {
     for i, invoice in replay.run(tariffs, month, plan).invoices {
       expect invoice.billed_mbps <= plan.levels[i]

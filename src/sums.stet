@@ -6,34 +6,29 @@
 // sum of every group's levels, so one cut can follow such an edge.
 part of steering
 
-// A range for each group's sum. A group of one has the range of that carrier's level.
-data Ranges { low: List<Int>, high: List<Int> }
+// A group of one has the range of that carrier's level.
+type SumRanges = Ranges<Int>
 
-// Every choice of levels within some ranges, and a floor under their cost.
-data Cell { ranges: Ranges, floor: Priced }
-
-fn has_lower_floor(a: Cell, b: Cell) -> Bool { a.floor.cost < b.floor.cost }
-
-fn Search.by_sums(edit self, first_work: Int) {
+fn Search.by_sums(edit self, first: Unsettled) {
   began = @meter.work
-  var cells = Heap<Cell>()
-  @add_cell(edit cells, Ranges {
+  var regions = Heap<Region<Int>>()
+  @explore_sums(edit regions, Ranges {
     low: group_sums(@tariffs.map(it => Int(it.commit_mbps))),
     high: @capacity_sums,
   })
 
-  while cells.pop(has_lower_floor) is some(cell) {
+  while regions.pop(has_lower_floor) is some(region) {
     // The first search's floor may be the higher, since it needs no curves.
-    floor = max(cell.floor.cost, @regions.peek()?.floor.cost else 0)
+    floor = max(region.floor.cost, first.floor)
     if floor >= @best_cost { return }
-    if work.has_had_its_share(@meter.work - began, first_work, @best_cost, floor) { return }
-    @repair(cell.floor)
-    (group, sum) = @where_to_cut(cell) else continue
-    var below = copy cell.ranges, above = copy cell.ranges
+    if work.has_had_its_share(@meter.work - began, first.work, @best_cost, floor) { return }
+    @repair(region.floor)
+    (group, sum) = @where_to_cut(region) else continue
+    var below = copy region.ranges, above = copy region.ranges
     below.high[group] = sum
     above.low[group] = sum + 1
-    @add_cell(edit cells, below)
-    @add_cell(edit cells, above)
+    @explore_sums(edit regions, below)
+    @explore_sums(edit regions, above)
   }
 }
 
@@ -45,24 +40,21 @@ fn Search.may_cover_sums(edit self, sums: [Int]) -> Bool {
 }
 
 // The most that each group's sum can be, if this group's is no more than `sum`.
-fn Ranges.highs_given(self, group: Size, sum: Int) -> List<Int> {
-  List.filled_by(@high.size, other => {
-    min(@high[other], sum + @high[other & ~group] - @low[group & ~other])
+fn highs_given(ranges: SumRanges, group: Size, sum: Int) -> List<Int> {
+  Ranges { low, high } = ranges
+  List.filled_by(high.size, other => {
+    min(high[other], sum + high[other & ~group] - low[group & ~other])
   })
 }
 
 // Trims the ranges to the sums that could improve on the best plan. Returns none if none could.
-fn Search.trimmed(edit self, take given: Ranges) -> Ranges? {
+fn Search.trimmed(edit self, take given: SumRanges) -> SumRanges? {
   var ranges = given
-  lowest = List<Mbps>.filled_by(@tariffs.size, i => ranges.low[1 << i])
-  cheapest = Priced { levels: lowest, cost: cost_of(@tariffs, lowest) }
-  if cheapest.cost >= @best_cost { return none }
-  for i in 0..@tariffs.size {
-    ranges.high[1 << i] = min(ranges.high[1 << i], @affordable(cheapest, i))
-  }
+  ceilings = try @ceilings(List<Mbps>.filled_by(@tariffs.size, i => ranges.low[1 << i]))
+  for i, ceiling in ceilings { ranges.high[1 << i] = min(ranges.high[1 << i], ceiling) }
 
   groups = ranges.high.size
-  for group in 1..groups { ranges.high = ranges.highs_given(group, ranges.high[group]) }
+  for group in 1..groups { ranges.high = highs_given(ranges, group, ranges.high[group]) }
   if not @may_cover_sums(ranges.high) { return none }
   for group in 1..groups {
     var low = ranges.low[group]
@@ -71,8 +63,12 @@ fn Search.trimmed(edit self, take given: Ranges) -> Ranges? {
     }
 
     high = ranges.high[group]
-    if not @may_cover_sums(ranges.highs_given(group, low)) {
-      low = least(low + 1, high + 1, sum => @may_cover_sums(ranges.highs_given(group, sum)))
+    if not @may_cover_sums(highs_given(ranges, group, low)) {
+      low = first_passing(
+        low + 1,
+        high + 1,
+        sum => @may_cover_sums(highs_given(ranges, group, sum)),
+      )
     }
 
     if low > high { return none }
@@ -82,26 +78,26 @@ fn Search.trimmed(edit self, take given: Ranges) -> Ranges? {
   ranges
 }
 
-fn Search.curves(self, ranges: Ranges) -> List<Curve> {
+fn Search.curves(self, ranges: SumRanges) -> List<Curve> {
   List.filled_by(@tariffs.size, i => Curve(@tariffs[i], ranges.low[1 << i], ranges.high[1 << i]))
 }
 
-// Bounds the cost within some ranges, and adds them to the cells if they could still do better.
-fn Search.add_cell(edit self, edit cells: Heap<Cell>, take given: Ranges) {
+// Bounds the cost within some ranges, and adds them to the regions if they could still do better.
+fn Search.explore_sums(edit self, edit regions: Heap<Region<Int>>, take given: SumRanges) {
   ranges = @trimmed(given) else return
   curves = @curves(ranges)
   levels = @meter.cheapest_levels(curves, ranges.low) else return
   cost = List.filled_by(curves.size, i => curves[i].cost(levels[i])).sum()
   _ = @keep(levels)
   if cost < @best_cost {
-    cells.push(Cell { ranges, floor: Priced { levels, cost } }, has_lower_floor)
+    regions.push(Region { ranges, floor: PricedLevels { levels, cost } }, has_lower_floor)
   }
 }
 
 // Returns a group, and the sum to cut its range after. It goes by why the floor's levels aren't a
 // plan at the floor's cost.
-fn Search.where_to_cut(edit self, cell: Cell) -> (Size, Int)? {
-  Cell { ranges, floor } = cell
+fn Search.where_to_cut(edit self, region: Region<Int>) -> (Size, Int)? {
+  Region { ranges, floor } = region
   sums = group_sums(floor.levels.map(it => Int(it)))
   overstated = List<Size>
     .filled_by(sums.size, group => group)

@@ -33,9 +33,9 @@ pub fn Meter.cover(edit self, base: Int, headrooms: [Int]) -> List<Burst>? {
   @allowance.cover(base, headrooms)
 }
 
-pub fn Meter.cheapest_levels(edit self, curves: [Curve], least: [Int]) -> List<Mbps>? {
+pub fn Meter.cheapest_levels(edit self, curves: [Curve], needed_sums: [Int]) -> List<Mbps>? {
   @work += work_of_floor
-  floors.cheapest_levels(curves, least)
+  floors.cheapest_levels(curves, needed_sums)
 }
 
 // How much work the second search may do, in percent of the first's. No plan costs less than the
@@ -46,9 +46,9 @@ fn share_of_work(best_cost: Int, floor: Int) -> Int {
   // The plan is within half a percent of the least, so there's little left to gain.
   if gap <= floor / 200 { return 100 }
 
-  // Months that can't be settled use all of this share, so it sets the slowest tenders' time. It's
-  // about the most that kept each of 3,000 hard tenders under twice its time in the last release
-  // that had only one search. The slowest took 1.97 times as long.
+  // Months that can't be settled use all of this share, so it sets the slowest tenders' time. It
+  // was chosen to keep that under twice what it was before there was a second search. Of 3,000 hard
+  // tenders, the slowest took 1.97 times as long.
   if gap <= floor { return 170 }
 
   // The buyer may be paying over twice too much. That seldom lasts, so this share adds little time.

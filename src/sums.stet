@@ -1,4 +1,4 @@
-// A second branch and bound, for the months that the search by levels leaves unsettled.
+// The second search, for the months that the search by levels leaves unsettled.
 //
 // While a group bursts, what it can carry depends on the sum of the other carriers' levels. So the
 // cheapest plan often lies on a thin edge, where two or three levels add up to just enough, and

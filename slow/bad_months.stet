@@ -39,8 +39,8 @@ fn Routing.ratio(self, max_cuts: Size) -> F64 {
   tariffs = @carriers.map(it => it.tariff())
   var steered = 10_000, known = 10_000
   for i, level in steering.cheapest_plan(tariffs, month, max_cuts).levels {
-    steered += tariffs[i].unrounded_cost(level)
-    known += tariffs[i].unrounded_cost(@carriers[i].level)
+    steered += tariffs[i].exact_centicents(level)
+    known += tariffs[i].exact_centicents(@carriers[i].level)
   }
 
   F64(steered) / F64(known)

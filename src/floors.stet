@@ -16,12 +16,12 @@ pub fn Curve.new(tariff: Tariff, low: Mbps, high: Mbps) -> Curve {
   require tariff.commit_mbps <= low <= high
 
   ends = tariff.tiers.map(it => it.from_mbps).filter(it => low < it < high) + [high]
-  var lines = List<Line>(), from = low, cost = tariff.unrounded_cost(low)
+  var lines = List<Line>(), from = low, cost = tariff.exact_centicents(low)
   while from < high {
     // Each line takes the least slope that reaches the end of a tier.
     slopes = ends
       .filter(end => end > from)
-      .map(end => ((tariff.unrounded_cost(end) - cost) / (end - from), end))
+      .map(end => ((tariff.exact_centicents(end) - cost) / (end - from), end))
     (slope, end) = slopes.min() else panic("`high` is still ahead")
     lines.push(Line { from, cost, slope })
     cost += slope * (end - from)

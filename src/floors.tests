@@ -14,9 +14,9 @@ test "a curve is never above its tariff, and its slope never falls" (seed: u64) 
   var rng = random.new(seed)
   tariff = fractional_tariff(edit rng, 60)
   (curve, low) = some_curve(edit rng, tariff)
-  expect curve.cost(low) == tariff.unrounded_cost(low)
+  expect curve.cost(low) == tariff.exact_centicents(low)
   for level in low..=curve.high {
-    expect curve.cost(level) <= tariff.unrounded_cost(level)
+    expect curve.cost(level) <= tariff.exact_centicents(level)
     expect 2 * curve.cost(level) <= curve.cost(level - 1) + curve.cost(level + 1)
   }
 }

@@ -78,7 +78,7 @@ fn cheapest_split(tariffs: [Tariff], base: Int, low: [Mbps], high: [Mbps]) -> Pr
 
       if left < low[last] or left > high[last] { continue }
       levels[last] = left
-      cost += tariffs[last].unrounded_cost(left)
+      cost += tariffs[last].exact_centicents(left)
       if cost < best.cost { best = PricedLevels { levels, cost } }
     }
   }
@@ -96,5 +96,5 @@ fn corners_of(tariff: Tariff, low: Mbps, high: Mbps) -> List<Corner> {
     if is_dearer and low < tier.from_mbps < high { levels.push(tier.from_mbps) }
   }
 
-  levels.map(level => Corner { level, cost: tariff.unrounded_cost(level) })
+  levels.map(level => Corner { level, cost: tariff.exact_centicents(level) })
 }

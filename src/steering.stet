@@ -12,7 +12,7 @@ part levels, sums
 import ./bursts { Allowance }
 import ./floors { Curve }
 import ./replay { Burst, Plan, group_sums }
-import ./tariff { Tariff, exact_cost }
+import ./tariff { Tariff, exact_centicents_spec }
 import ./traffic { Mbps, Month }
 import ./work { Meter }
 
@@ -63,10 +63,10 @@ fn Search.new(tariffs: [Tariff], month: Month) -> Search {
 
 fn cost_of(tariffs: [Tariff], levels: [Mbps]) -> Int {
   require levels.size == tariffs.size
-  claim result == range_list(0, tariffs.size).sum(i => exact_cost(tariffs[i], levels[i]))
+  claim result == range_list(0, tariffs.size).sum(i => exact_centicents_spec(tariffs[i], levels[i]))
 
   var cost = 0
-  for i, tariff in tariffs { cost += tariff.unrounded_cost(levels[i]) }
+  for i, tariff in tariffs { cost += tariff.exact_centicents(levels[i]) }
 
   cost
 }
@@ -118,8 +118,8 @@ fn Search.affordable(self, priced: PricedLevels, carrier: Size) -> Mbps {
   require priced.cost < @best_cost
 
   (tariff, level) = (@tariffs[carrier], priced.levels[carrier])
-  budget = @best_cost - priced.cost + tariff.unrounded_cost(level)
-  first_passing(level, tariff.capacity_mbps + 1, tried => tariff.unrounded_cost(tried) >= budget)
+  budget = @best_cost - priced.cost + tariff.exact_centicents(level)
+  first_passing(level, tariff.capacity_mbps + 1, tried => tariff.exact_centicents(tried) >= budget)
     - 1
 }
 

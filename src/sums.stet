@@ -115,7 +115,7 @@ fn Search.where_to_cut(edit self, region: Region<Int>) -> (Size, Int)? {
   // Or a curve is below its tariff there, and a cut where a tier begins brings it closer.
   curves = @curves(ranges)
   gaps = List.filled_by(curves.size, i => {
-    @tariffs[i].unrounded_cost(floor.levels[i]) - curves[i].cost(floor.levels[i])
+    @tariffs[i].exact_centicents(floor.levels[i]) - curves[i].cost(floor.levels[i])
   })
 
   if gaps.find_max_by(gap => gap) is some(i) and gaps[i] > 0 {

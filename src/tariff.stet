@@ -143,13 +143,13 @@ pub fn Tariff.invoice(self, loads: [Mbps]) -> Invoice {
 }
 
 // The total of an invoice for this usage, without the work of writing one.
-pub fn Tariff.cents_for(self, usage_mbps: Mbps) -> Int {
-  claim result == rounded_cost(self, usage_mbps)
+pub fn Tariff.rounded_cents(self, usage_mbps: Mbps) -> Int {
+  claim result == rounded_cents_spec(self, usage_mbps)
 
   billed = max(usage_mbps, @commit_mbps)
   var cents = 0
   for i, tier in @tiers {
-    invariant cents == range_list(0, i).sum(j => (tier_cost(@tiers, j, billed) + 50) / 100)
+    invariant cents == range_list(0, i).sum(j => (tier_centicents(@tiers, j, billed) + 50) / 100)
 
     cents += line_cents(@mbps_in_tier(i, billed), tier.price_per_mbps)
   }
@@ -158,26 +158,26 @@ pub fn Tariff.cents_for(self, usage_mbps: Mbps) -> Int {
 }
 
 // How many of the `billed` Mbps lie in tier i, times its price.
-spec fn tier_cost(tiers: [Tier], i: Int, billed: Int) -> Int {
+spec fn tier_centicents(tiers: [Tier], i: Int, billed: Int) -> Int {
   tier = tiers.get(i) else return 0
   below_next = if tiers.get(i + 1) is some(next) { min(billed, next.from_mbps) } else { billed }
   (below_next - min(billed, tier.from_mbps)) * tier.price_per_mbps.units
 }
 
 // The tiers' price for the usage, or for the commitment if that's higher, with nothing rounded.
-pub spec fn exact_cost(tariff: Tariff, usage_mbps: Int) -> Int {
+pub spec fn exact_centicents_spec(tariff: Tariff, usage_mbps: Int) -> Int {
   billed = max(usage_mbps, tariff.commit_mbps)
-  range_list(0, tariff.tiers.size).sum(i => tier_cost(tariff.tiers, i, billed))
+  range_list(0, tariff.tiers.size).sum(i => tier_centicents(tariff.tiers, i, billed))
 }
 
 // What a month at this usage costs before its lines are rounded, in hundredths of a cent.
-pub fn Tariff.unrounded_cost(self, usage_mbps: Mbps) -> Int {
-  claim result == exact_cost(self, usage_mbps)
+pub fn Tariff.exact_centicents(self, usage_mbps: Mbps) -> Int {
+  claim result == exact_centicents_spec(self, usage_mbps)
 
   billed = max(usage_mbps, @commit_mbps)
   var cost = 0
   for i, tier in @tiers {
-    invariant cost == range_list(0, i).sum(j => tier_cost(@tiers, j, billed))
+    invariant cost == range_list(0, i).sum(j => tier_centicents(@tiers, j, billed))
 
     cost += @mbps_in_tier(i, billed) * tier.price_per_mbps.units
   }
@@ -185,37 +185,37 @@ pub fn Tariff.unrounded_cost(self, usage_mbps: Mbps) -> Int {
   cost
 }
 
-// The search compares plans by `unrounded_cost`, and the buyer pays invoices. The two differ only
+// The search compares plans by `exact_centicents`, and the buyer pays invoices. The two differ only
 // by rounding, which is at most half a cent for each tier.
-pub proof fn invoice_is_cost_rounded(invoice: Invoice, tariff: Tariff, loads: [Mbps]) {
+pub proof fn invoice_is_near_exact_price(invoice: Invoice, tariff: Tariff, loads: [Mbps]) {
   require follows(invoice, tariff, loads)
-  claim (invoice.total.units * 100 - exact_cost(tariff, invoice.usage_mbps)).abs()
+  claim (invoice.total.units * 100 - exact_centicents_spec(tariff, invoice.usage_mbps)).abs()
     <= 50 * tariff.tiers.size
 
-  lines_are_cost_rounded(invoice.lines, tariff.tiers, invoice.billed_mbps, tariff.tiers.size)
+  lines_are_near_exact_price(invoice.lines, tariff.tiers, invoice.billed_mbps, tariff.tiers.size)
 }
 
 // The same, for the first `count` lines.
-proof fn lines_are_cost_rounded(lines: [Line], tiers: [Tier], billed: Int, count: Int) {
+proof fn lines_are_near_exact_price(lines: [Line], tiers: [Tier], billed: Int, count: Int) {
   require 0 <= count <= lines.size, every i in 0..lines.size { is_line(lines[i], tiers, i, billed) }
   claim (
     lines[..count].sum(line => line.amount.units) * 100
-      - range_list(0, count).sum(i => tier_cost(tiers, i, billed))
+      - range_list(0, count).sum(i => tier_centicents(tiers, i, billed))
   ).abs() <= 50 * count
 
-  if count > 0 { lines_are_cost_rounded(lines, tiers, billed, count - 1) }
+  if count > 0 { lines_are_near_exact_price(lines, tiers, billed, count - 1) }
 }
 
 // The search takes the cost of a region's lowest levels as a floor under all of it.
 pub proof fn more_usage_never_costs_less(tariff: Tariff, less: Mbps, more: Mbps) {
   require less <= more
-  claim exact_cost(tariff, less) <= exact_cost(tariff, more)
+  claim exact_centicents_spec(tariff, less) <= exact_centicents_spec(tariff, more)
 }
 
-// The same price as `exact_cost`, in cents, with each tier's line rounded.
-pub spec fn rounded_cost(tariff: Tariff, usage_mbps: Int) -> Int {
+// The same price as `exact_centicents_spec`, in cents, with each tier's line rounded.
+pub spec fn rounded_cents_spec(tariff: Tariff, usage_mbps: Int) -> Int {
   billed = max(usage_mbps, tariff.commit_mbps)
-  range_list(0, tariff.tiers.size).sum(i => (tier_cost(tariff.tiers, i, billed) + 50) / 100)
+  range_list(0, tariff.tiers.size).sum(i => (tier_centicents(tariff.tiers, i, billed) + 50) / 100)
 }
 
 // The least figure up to `high` that leaves no more than `free` intervals above it.
@@ -231,7 +231,7 @@ pub spec fn usage_of(loads: [Mbps], free: Int) -> Int {
 
 // What a month of these loads costs, in cents.
 pub spec fn amount_due(tariff: Tariff, loads: [Mbps]) -> Int {
-  rounded_cost(tariff, usage_of(loads, loads.size * tariff.unbilled_percent.units / 10_000))
+  rounded_cents_spec(tariff, usage_of(loads, loads.size * tariff.unbilled_percent.units / 10_000))
 }
 
 pub proof fn usage_is_unique(usage: Mbps, loads: [Mbps], free: Int) {
@@ -255,13 +255,13 @@ pub proof fn invoice_is_amount_due(invoice: Invoice, tariff: Tariff, loads: [Mbp
   claim invoice.total.units == amount_due(tariff, loads)
 
   usage_is_unique(invoice.usage_mbps, loads, invoice.unbilled_intervals)
-  lines_are_rounded_cost(invoice.lines, tariff.tiers, invoice.billed_mbps, tariff.tiers.size)
+  lines_are_rounded_cents(invoice.lines, tariff.tiers, invoice.billed_mbps, tariff.tiers.size)
 }
 
-proof fn lines_are_rounded_cost(lines: [Line], tiers: [Tier], billed: Int, count: Int) {
+proof fn lines_are_rounded_cents(lines: [Line], tiers: [Tier], billed: Int, count: Int) {
   require 0 <= count <= lines.size, every i in 0..lines.size { is_line(lines[i], tiers, i, billed) }
   claim lines[..count].sum(line => line.amount.units)
-    == range_list(0, count).sum(i => (tier_cost(tiers, i, billed) + 50) / 100)
+    == range_list(0, count).sum(i => (tier_centicents(tiers, i, billed) + 50) / 100)
 
-  if count > 0 { lines_are_rounded_cost(lines, tiers, billed, count - 1) }
+  if count > 0 { lines_are_rounded_cents(lines, tiers, billed, count - 1) }
 }

@@ -2,7 +2,7 @@
 import ./outage { Outage, is_in_month, is_least, is_total_of, is_within_capacity, total_in_order }
 import ./replay { Replay, loads_of, total_due }
 import ./sliding { spliced }
-import ./tariff { Money, Tariff, amount_due, rounded_cost, usage_is_unique }
+import ./tariff { Money, Tariff, amount_due, rounded_cents_spec, usage_is_unique }
 import ./traffic { Mbps }
 
 pub data Worst {
@@ -38,10 +38,10 @@ fn bills_by_start(tariff: Tariff, scheduled: [Mbps], during: [Mbps], intervals: 
   var bills = List<Int>()
   for start, usage in usages {
     invariant bills.size == start
-      and every done, bill in bills { bill == rounded_cost(tariff, usages[done]) }
+      and every done, bill in bills { bill == rounded_cents_spec(tariff, usages[done]) }
 
     is_same = start > 0 and usage == usages[start - 1]
-    bills.push(if is_same { bills[start - 1] } else { tariff.cents_for(usage) })
+    bills.push(if is_same { bills[start - 1] } else { tariff.rounded_cents(usage) })
   }
 
   prove every start, bill in bills {

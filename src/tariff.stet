@@ -1,4 +1,7 @@
 // A carrier's tariff, and the invoice that it gives for a month of load.
+//
+// Each spec comes just before the code that it checks. They look alike, but share nothing on
+// purpose, so that one slip can't change both.
 import json { Json }
 import ./traffic { Mbps, max_mbps }
 
@@ -41,40 +44,17 @@ pub data Invoice is Json {
   total: Money,
 }
 
-// What it means for an invoice to follow a tariff, for these loads. It calls none of the code.
-pub spec fn follows(invoice: Invoice, tariff: Tariff, loads: [Mbps]) -> Bool {
-  allowed = loads.size * tariff.unbilled_percent.units  // in ten-thousandths of an interval
-  free = invoice.unbilled_intervals
-  free * 10_000 <= allowed < (free + 1) * 10_000
-    and is_usage(invoice.usage_mbps, loads, free)
-    and invoice.billed_mbps == max(invoice.usage_mbps, tariff.commit_mbps)
-    and invoice.lines.size == tariff.tiers.size
-    and every i in 0..tariff.tiers.size {
-      is_line(invoice.lines[i], tariff.tiers, i, invoice.billed_mbps)
-    }
-    and invoice.total.units == invoice.lines.sum(line => line.amount.units)
+// The usage: what's left of a month's loads once its unbilled intervals are dropped.
+
+// How many of a month's intervals go unbilled. A part of an interval doesn't count.
+pub fn Tariff.unbilled_intervals(self, intervals: Size) -> Size {
+  intervals * @unbilled_percent.units / 10_000
 }
 
 // No more than `free` intervals are above the usage, and at any lower figure more would be.
 pub spec fn is_usage(usage: Int, loads: [Mbps], free: Int) -> Bool {
   loads.count(load => load > usage) <= free
     and (usage == 0 or loads.count(load => load > usage - 1) > free)
-}
-
-// The line bills the part of `billed` that lies in tier i, to the nearest cent, with halves going
-// up.
-spec fn is_line(line: Line, tiers: [Tier], i: Int, billed: Int) -> Bool {
-  tier = tiers.get(i) else return false
-  below_next = if tiers.get(i + 1) is some(next) { min(billed, next.from_mbps) } else { billed }
-  line.from_mbps == tier.from_mbps
-    and line.price_per_mbps == tier.price_per_mbps
-    and line.mbps == below_next - min(billed, tier.from_mbps)
-    and -50 < line.amount.units * 100 - line.mbps * tier.price_per_mbps.units <= 50
-}
-
-// How many of a month's intervals go unbilled. A part of an interval doesn't count.
-pub fn Tariff.unbilled_intervals(self, intervals: Size) -> Size {
-  intervals * @unbilled_percent.units / 10_000
 }
 
 // Bisects on the answer, which is faster than sorting a month of loads.
@@ -94,6 +74,45 @@ fn usage(loads: [Mbps], free: Size) -> Mbps {
   }
 
   low
+}
+
+// The least figure up to `high` that leaves no more than `free` intervals above it.
+spec fn least_usage(loads: [Mbps], free: Int, high: Int) -> Int {
+  if high <= 0 or loads.count(load => load > high - 1) > free { return high }
+  least_usage(loads, free, high - 1)
+}
+
+pub spec fn usage_of(loads: [Mbps], free: Int) -> Int {
+  opaque
+  least_usage(loads, free, max_mbps)
+}
+
+pub proof fn usage_is_unique(usage: Mbps, loads: [Mbps], free: Int) {
+  require is_usage(usage, loads, free)
+  claim usage == usage_of(loads, free)
+
+  least_usage_is_usage(usage, loads, free, max_mbps)
+}
+
+proof fn least_usage_is_usage(usage: Mbps, loads: [Mbps], free: Int, high: Int) {
+  require is_usage(usage, loads, free), usage <= high
+  claim usage == least_usage(loads, free, high)
+  decreases high
+
+  if usage < high { least_usage_is_usage(usage, loads, free, high - 1) }
+}
+
+// The invoice, and its line for each tier.
+
+// The line bills the part of `billed` that lies in tier i, to the nearest cent, with halves going
+// up.
+spec fn is_line(line: Line, tiers: [Tier], i: Int, billed: Int) -> Bool {
+  tier = tiers.get(i) else return false
+  below_next = if tiers.get(i + 1) is some(next) { min(billed, next.from_mbps) } else { billed }
+  line.from_mbps == tier.from_mbps
+    and line.price_per_mbps == tier.price_per_mbps
+    and line.mbps == below_next - min(billed, tier.from_mbps)
+    and -50 < line.amount.units * 100 - line.mbps * tier.price_per_mbps.units <= 50
 }
 
 fn Tariff.mbps_in_tier(self, i: Size, billed: Mbps) -> Mbps {
@@ -127,6 +146,20 @@ fn Tariff.lines(self, billed: Mbps) -> List<Line> {
   lines
 }
 
+// What it means for an invoice to follow a tariff, for these loads. It calls none of the code.
+pub spec fn follows(invoice: Invoice, tariff: Tariff, loads: [Mbps]) -> Bool {
+  allowed = loads.size * tariff.unbilled_percent.units  // in ten-thousandths of an interval
+  free = invoice.unbilled_intervals
+  free * 10_000 <= allowed < (free + 1) * 10_000
+    and is_usage(invoice.usage_mbps, loads, free)
+    and invoice.billed_mbps == max(invoice.usage_mbps, tariff.commit_mbps)
+    and invoice.lines.size == tariff.tiers.size
+    and every i in 0..tariff.tiers.size {
+      is_line(invoice.lines[i], tariff.tiers, i, invoice.billed_mbps)
+    }
+    and invoice.total.units == invoice.lines.sum(line => line.amount.units)
+}
+
 pub fn Tariff.invoice(self, loads: [Mbps]) -> Invoice {
   claim follows(result, self, loads)
 
@@ -142,20 +175,8 @@ pub fn Tariff.invoice(self, loads: [Mbps]) -> Invoice {
   Invoice { unbilled_intervals, usage_mbps, billed_mbps, lines, total }
 }
 
-// The total of an invoice for this usage, without the work of writing one.
-pub fn Tariff.rounded_cents(self, usage_mbps: Mbps) -> Int {
-  claim result == rounded_cents_spec(self, usage_mbps)
-
-  billed = max(usage_mbps, @commit_mbps)
-  var cents = 0
-  for i, tier in @tiers {
-    invariant cents == range_list(0, i).sum(j => (tier_centicents(@tiers, j, billed) + 50) / 100)
-
-    cents += line_cents(@mbps_in_tier(i, billed), tier.price_per_mbps)
-  }
-
-  cents
-}
+// The exact price of a usage, which steering compares plans by. It's in *centicents*, or hundredths
+// of a cent, since that's the unit of a `Price`.
 
 // How many of the `billed` Mbps lie in tier i, times its price.
 spec fn tier_centicents(tiers: [Tier], i: Int, billed: Int) -> Int {
@@ -170,7 +191,6 @@ pub spec fn exact_centicents_spec(tariff: Tariff, usage_mbps: Int) -> Int {
   range_list(0, tariff.tiers.size).sum(i => tier_centicents(tariff.tiers, i, billed))
 }
 
-// What a month at this usage costs before its lines are rounded, in hundredths of a cent.
 pub fn Tariff.exact_centicents(self, usage_mbps: Mbps) -> Int {
   claim result == exact_centicents_spec(self, usage_mbps)
 
@@ -183,6 +203,12 @@ pub fn Tariff.exact_centicents(self, usage_mbps: Mbps) -> Int {
   }
 
   cost
+}
+
+// The search takes the cost of a region's lowest levels as a floor under all of it.
+pub proof fn more_usage_never_costs_less(tariff: Tariff, less: Mbps, more: Mbps) {
+  require less <= more
+  claim exact_centicents_spec(tariff, less) <= exact_centicents_spec(tariff, more)
 }
 
 // The search compares plans by `exact_centicents`, and the buyer pays invoices. The two differ only
@@ -206,47 +232,32 @@ proof fn lines_are_near_exact_price(lines: [Line], tiers: [Tier], billed: Int, c
   if count > 0 { lines_are_near_exact_price(lines, tiers, billed, count - 1) }
 }
 
-// The search takes the cost of a region's lowest levels as a floor under all of it.
-pub proof fn more_usage_never_costs_less(tariff: Tariff, less: Mbps, more: Mbps) {
-  require less <= more
-  claim exact_centicents_spec(tariff, less) <= exact_centicents_spec(tariff, more)
-}
+// The rounded price of a usage, in cents, which is what the buyer pays.
 
-// The same price as `exact_centicents_spec`, in cents, with each tier's line rounded.
+// Each tier's line is rounded by itself, and then they're added up.
 pub spec fn rounded_cents_spec(tariff: Tariff, usage_mbps: Int) -> Int {
   billed = max(usage_mbps, tariff.commit_mbps)
   range_list(0, tariff.tiers.size).sum(i => (tier_centicents(tariff.tiers, i, billed) + 50) / 100)
 }
 
-// The least figure up to `high` that leaves no more than `free` intervals above it.
-spec fn least_usage(loads: [Mbps], free: Int, high: Int) -> Int {
-  if high <= 0 or loads.count(load => load > high - 1) > free { return high }
-  least_usage(loads, free, high - 1)
-}
+// The total of an invoice for this usage, without the work of writing one.
+pub fn Tariff.rounded_cents(self, usage_mbps: Mbps) -> Int {
+  claim result == rounded_cents_spec(self, usage_mbps)
 
-pub spec fn usage_of(loads: [Mbps], free: Int) -> Int {
-  opaque
-  least_usage(loads, free, max_mbps)
+  billed = max(usage_mbps, @commit_mbps)
+  var cents = 0
+  for i, tier in @tiers {
+    invariant cents == range_list(0, i).sum(j => (tier_centicents(@tiers, j, billed) + 50) / 100)
+
+    cents += line_cents(@mbps_in_tier(i, billed), tier.price_per_mbps)
+  }
+
+  cents
 }
 
 // What a month of these loads costs, in cents.
 pub spec fn amount_due(tariff: Tariff, loads: [Mbps]) -> Int {
   rounded_cents_spec(tariff, usage_of(loads, loads.size * tariff.unbilled_percent.units / 10_000))
-}
-
-pub proof fn usage_is_unique(usage: Mbps, loads: [Mbps], free: Int) {
-  require is_usage(usage, loads, free)
-  claim usage == usage_of(loads, free)
-
-  least_usage_is_usage(usage, loads, free, max_mbps)
-}
-
-proof fn least_usage_is_usage(usage: Mbps, loads: [Mbps], free: Int, high: Int) {
-  require is_usage(usage, loads, free), usage <= high
-  claim usage == least_usage(loads, free, high)
-  decreases high
-
-  if usage < high { least_usage_is_usage(usage, loads, free, high - 1) }
 }
 
 // So any two ways of billing the same loads agree to the cent.

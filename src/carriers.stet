@@ -6,6 +6,7 @@ import server/http { Created, Reply, Request, Response, SignedIn }
 import server/verbs { Verbs }
 import ./access { Viewer }
 import ./accounts
+import ./paging { PageSize, usual_page_size }
 import ./state { database, CarrierKey, Invitation, State }
 import ./tenders { TenderResponse }
 
@@ -124,8 +125,7 @@ pub fn carriers_reply(state: State, viewer: Viewer, id: Str) -> CarriersResponse
   CarriersResponse { carriers }
 }
 
-type PageSize = Int where 1 <= it <= 200
-pub data Wanted is http.Query { from: Text = "", limit: PageSize = 50 }
+pub data WantedInvitations is http.Query { from: Text = "", limit: PageSize = usual_page_size }
 
 pub data InvitationsResponse { tenders: List<TenderResponse>, next: Text? }
 InvitationsResponse is Json { writes_null = true }
@@ -133,13 +133,17 @@ InvitationsResponse is Json { writes_null = true }
 fn list_invitations(
   caller: SignedIn<Text>,
   request: Request,
-  wanted: Wanted,
+  wanted: WantedInvitations,
 ) -> InvitationsResponse {
   database.read(request, state => invitations_reply(state, access.viewer_for(caller), wanted))
 }
 
 // The newest tender comes first.
-pub fn invitations_reply(state: State, viewer: Viewer, wanted: Wanted) -> InvitationsResponse {
+pub fn invitations_reply(
+  state: State,
+  viewer: Viewer,
+  wanted: WantedInvitations,
+) -> InvitationsResponse {
   rows = state.invitations.all_with_key(it => it.carrier, viewer.member()).reversed()
   page = rows.page(wanted.from, wanted.limit, ((id, _), _) => id)
   listed = page.items.map(id => tenders.tender_reply(state, viewer, id))

@@ -46,7 +46,7 @@ pub spec fn fits_without(loads: [Mbps], tariffs: [Tariff], down: Int) -> Bool {
   0 <= down < tariffs.size and loads.sum() <= tariffs.without(down).sum(it => it.capacity_mbps)
 }
 
-pub fn has_room(loads: [Mbps], tariffs: [Tariff], down: Size) -> Bool {
+pub fn can_take_over(loads: [Mbps], tariffs: [Tariff], down: Size) -> Bool {
   require down < tariffs.size
   claim result == fits_without(loads, tariffs, down)
 
@@ -239,7 +239,9 @@ pub fn run(tariffs: [Tariff], ordinary: Replay, outage: Outage) -> Failover? {
   }
 
   Outage { down, start, intervals } = outage
-  if not ordinary.loads[start..start + intervals].all(loads => has_room(loads, tariffs, down)) {
+  if not ordinary.loads[start..start + intervals].all(
+    loads => can_take_over(loads, tariffs, down)
+  ) {
     return none
   }
 

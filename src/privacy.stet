@@ -17,10 +17,10 @@ pub type Get =
   | tender(id: Text)
   | traffic(id: Text)
   | carriers(id: Text)
-  | invitations(carriers.Wanted)
+  | invitations(carriers.WantedInvitations)
   | tariff(id: Text)
   | offers(id: Text)
-  | ranking(id: Text, wanted: results.Wanted)
+  | ranking(id: Text, wanted: results.WantedRanking)
   | combination(id: Text, rank: Size)  // Its page, its schedule and its outages.
 
 type Outcome =

@@ -22,14 +22,14 @@ pub fn tariffs_of(offers: [Offer], members: [Size]) -> List<Tariff> {
 }
 
 // Whichever carrier is down, the others have room for every interval.
-pub spec fn has_room_without_any(tariffs: [Tariff], demand: [Size]) -> Bool {
+pub spec fn fits_without_any(tariffs: [Tariff], demand: [Size]) -> Bool {
   every down in 0..tariffs.size {
     every mbps in demand { mbps <= tariffs.without(down).sum(it => it.capacity_mbps) }
   }
 }
 
 pub fn survives_outage(tariffs: [Tariff], month: Month) -> Bool {
-  claim result == has_room_without_any(tariffs, month.demand)
+  claim result == fits_without_any(tariffs, month.demand)
 
   // The buyer is never told that it's safe to depend on a single carrier.
   claim if result and tariffs.size == 1 {
@@ -89,13 +89,13 @@ fn choices(offer_count: Size, max_size: Size) -> List<List<Size>> {
 pub spec fn is_workable(members: [Size], offers: [Offer], demand: [Size]) -> Bool {
   is_choice(members, offers.size)
     and members.size >= 1
-    and replay.has_room(members.map(member => offers[member].tariff), demand)
+    and replay.fits_together(members.map(member => offers[member].tariff), demand)
 }
 
 pub spec fn is_judged_rightly(combination: Combination, offers: [Offer], demand: [Size]) -> Bool {
   is_workable(combination.members, offers, demand)
     and combination.is_recommended
-      == has_room_without_any(combination.members.map(member => offers[member].tariff), demand)
+      == fits_without_any(combination.members.map(member => offers[member].tariff), demand)
 }
 
 // The plan is the one that the search finds, and the total is what a replay by that plan bills.

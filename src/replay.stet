@@ -37,12 +37,12 @@ pub data Replay {
 }
 
 // Together, the carriers have room for every interval.
-pub spec fn has_room(tariffs: [Tariff], demand: [Size]) -> Bool {
+pub spec fn fits_together(tariffs: [Tariff], demand: [Size]) -> Bool {
   every mbps in demand { mbps <= tariffs.sum(it => it.capacity_mbps) }
 }
 
 pub fn can_carry(tariffs: [Tariff], month: Month) -> Bool {
-  claim result == has_room(tariffs, month.demand)
+  claim result == fits_together(tariffs, month.demand)
 
   capacity = tariffs.sum(it => Int(it.capacity_mbps))
   month.demand.all(demand => demand <= capacity)

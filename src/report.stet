@@ -289,7 +289,7 @@ pub proof fn page_agrees_with_ranking(
   if choose(results, traffic, rank) is some(chosen) {
     month = Month.new(traffic)
     prove chosen.combination.is_recommended
-      == ranking.has_room_without_any(chosen.tariffs, month.demand)
+      == ranking.fits_without_any(chosen.tariffs, month.demand)
   }
 }
 
@@ -339,7 +339,7 @@ pub proof fn recommended_combination_has_room(
   claim if chosen.outage_page(asked) returns page { page is not none }
   claim if chosen.worst_outage(asked.intervals) returns shown { shown.total is not none }
 
-  prove ranking.has_room_without_any(chosen.tariffs, Month.new(traffic).demand)
+  prove ranking.fits_without_any(chosen.tariffs, Month.new(traffic).demand)
 
   if chosen.replay() returns ordinary {
     every_outage_fits(asked, chosen.tariffs, ordinary, Month.new(traffic).demand)
@@ -356,7 +356,7 @@ proof fn every_outage_fits(
   ordinary: replay.Replay,
   demand: [Size],
 ) {
-  require ranking.has_room_without_any(tariffs, demand), asked.down < tariffs.size
+  require ranking.fits_without_any(tariffs, demand), asked.down < tariffs.size
   require replay.is_replay_of(ordinary, tariffs, demand)
   claim outage.fits_throughout(asked, tariffs, ordinary)
 }

@@ -5,6 +5,7 @@ import server/http { Request, SignedIn }
 import server/verbs { Verbs }
 import ./access { Viewer }
 import ./outage { Outage }
+import ./paging { PageSize, usual_page_size }
 import ./report { Chosen, CombinationResponse, OutageResponse, RankingResponse, ScheduleResponse }
 import ./state { database, State }
 import ./tariff { Tariff }
@@ -43,20 +44,29 @@ fn in_range(field: Str, value: Int, low: Size, high: Size) -> Size {
   fail error.with_field(error.bad_request("must be {low} to {high}"), field)
 }
 
-type PageSize = Int where 1 <= it <= 200
-pub data Wanted { offset: Size = 0, limit: PageSize = 50, outage_intervals: Int? = none }
-pub Wanted is http.Query { null_is_none = false }
+pub data WantedRanking {
+  offset: Size = 0,
+  limit: PageSize = usual_page_size,
+  outage_intervals: Int? = none,
+}
+
+pub WantedRanking is http.Query { null_is_none = false }
 
 fn list_combinations(
   caller: SignedIn<Text>,
   request: Request,
   id: Str,
-  wanted: Wanted,
+  wanted: WantedRanking,
 ) -> RankingResponse {
   database.read(request, state => ranking_reply(state, access.viewer_for(caller), id, wanted))
 }
 
-pub fn ranking_reply(state: State, viewer: Viewer, id: Str, wanted: Wanted) -> RankingResponse {
+pub fn ranking_reply(
+  state: State,
+  viewer: Viewer,
+  id: Str,
+  wanted: WantedRanking,
+) -> RankingResponse {
   results = access.own_results(state, viewer, id)
   var page = report.ranking_page(results, wanted.offset, wanted.limit)
   if wanted.outage_intervals is some(asked) {

@@ -54,10 +54,10 @@ fn bills_by_start(tariff: Tariff, scheduled: [Mbps], during: [Mbps], intervals: 
 }
 
 // Different orders often give a carrier the same loads, and remembering those halves the work.
-data Priced { carrier: Size, during: List<Mbps>, bills: List<Int> }
+data KnownBills { carrier: Size, during: List<Mbps>, bills: List<Int> }
 
-spec fn are_priced(
-  known: [Priced],
+spec fn are_known_rightly(
+  known: [KnownBills],
   tariffs: [Tariff],
   scheduled: [List<Mbps>],
   intervals: Int,
@@ -80,11 +80,11 @@ fn totals(
   scheduled: [List<Mbps>],
   during: [List<Mbps>],
   intervals: Size,
-  edit known: List<Priced>,
+  edit known: List<KnownBills>,
 ) -> List<Int> {
   require during.size == scheduled.size, intervals <= scheduled.size
-  proved require are_priced(known, tariffs, scheduled, intervals)
-  claim are_priced(known, tariffs, scheduled, intervals)
+  proved require are_known_rightly(known, tariffs, scheduled, intervals)
+  claim are_known_rightly(known, tariffs, scheduled, intervals)
   claim result.size == scheduled.size - intervals + 1
   claim every start, cents in result {
     cents == total_due(tariffs, spliced(scheduled, during, start, intervals))
@@ -92,7 +92,7 @@ fn totals(
 
   var cents = List.filled(scheduled.size - intervals + 1, 0)
   for i, tariff in tariffs {
-    invariant are_priced(known, tariffs, scheduled, intervals)
+    invariant are_known_rightly(known, tariffs, scheduled, intervals)
       and cents.size == scheduled.size - intervals + 1
     invariant every start, so_far in cents {
       so_far == range_list(0, i)
@@ -104,7 +104,7 @@ fn totals(
     at = known.find_where(it => it.carrier == i and it.during == loads) else known.size
     if at == known.size {
       ordinary = scheduled.map(row => row[i])
-      known.push(Priced {
+      known.push(KnownBills {
         carrier: i,
         during: loads,
         bills: bills_by_start(tariff, ordinary, loads, intervals),
@@ -140,7 +140,7 @@ fn least_totals(tariffs: [Tariff], ordinary: Replay, down: Size, intervals: Size
     )
   }
 
-  var least = List<Int>(), known = List<Priced>()
+  var least = List<Int>(), known = List<KnownBills>()
   orders = outage.failover_orders(tariffs.size, down)
   for done, order in orders {
     invariant least.size == if done == 0 { 0 } else { ordinary.loads.size - intervals + 1 }
@@ -199,7 +199,8 @@ fn worst_of_carrier(tariffs: [Tariff], ordinary: Replay, down: Size, intervals: 
   require 1 <= intervals <= ordinary.loads.size
   claim is_worst(result, tariffs, ordinary, intervals, down, down + 1)
 
-  if ordinary.loads.find_where(loads => not outage.has_room(loads, tariffs, down)) is some(at) {
+  if ordinary.loads.find_where(loads => not outage.can_take_over(loads, tariffs, down))
+      is some(at) {
     return Worst {
       outage: Outage { down, start: max(at + 1 - intervals, 0), intervals },
       total: none,

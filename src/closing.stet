@@ -8,7 +8,7 @@ import server/private_rows { Private }
 import server/saved_state { Tx }
 import ./access { Unsealed }
 import ./ranking
-import ./state { database, max_tenders, Results, State }
+import ./state { database, Results, State }
 import ./traffic { Month }
 
 // A job holds a tender's id. Its owner is the buyer, so that buyers take turns.
@@ -47,11 +47,8 @@ pub fn drop_spent_jobs(state: State, edit tx: Tx, buyer: Str) {
   }
 }
 
-// A deleted tender has given its room back, so the jobs that are left behind need a limit of their
-// own.
-pub fn has_full_line(tx: Tx, buyer: Str) -> Bool {
-  Replays {}.count_for(tx, buyer) >= 2 * max_tenders
-}
+// This includes the jobs of deleted tenders that haven't been dropped yet.
+pub fn jobs_in_line(tx: Tx, buyer: Str) -> Int { Replays {}.count_for(tx, buyer) }
 
 // Returns none if the tender has been deleted.
 pub fn rank_tender(job: jobs.Job<Text>) -> Results? {

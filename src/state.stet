@@ -3,8 +3,8 @@ import server/private_rows { Private }
 import server/saved_state { Tx }
 import server/store
 import ./bursts { largest_combination }
+import ./footprint
 import ./ranking { Combination, Offer }
-import ./room
 import ./tariff { Tariff }
 import ./traffic { Mbps, Samples, max_intervals, max_mbps }
 
@@ -24,6 +24,10 @@ pub data Terms {
   peak_mbps: Mbps,
 }
 
+pub fn Terms.footprint(self) -> Size {
+  footprint.in_bytes(@intervals, max_invitations, @max_carriers)
+}
+
 pub type Status = open | replaying | ranked
 
 pub data Tender { buyer: Text, terms: Terms, status: Status = :open }
@@ -31,15 +35,15 @@ pub data Tender { buyer: Text, terms: Terms, status: Status = :open }
 // The status may change a little after the deadline, so this looks at both.
 pub fn Tender.is_open(self, now: Moment) -> Bool { @status == :open and now < @terms.closes_at }
 
-// Every tender's room is counted under one key, so that the index keeps their total.
+// Every tender's footprint is counted under one key, so that the index keeps their total.
 const whole_server = 0
 
-pub data TenderIndexes { buyer: store.Index<Text>, closes: store.Due, room: store.Index<Int> }
+pub data TenderIndexes { buyer: store.Index<Text>, closes: store.Due, footprints: store.Index<Int> }
 
 pub TenderIndexes is store.Indexes<Text, Tender> {
   fn add_keys(edit self, _id: Text, tender: Tender) {
     @buyer.add(tender.buyer)
-    @room.add_amount(whole_server, room.needed_for(tender.terms))
+    @footprints.add_amount(whole_server, tender.terms.footprint())
     if tender.status == :open { @closes.add(tender.terms.closes_at) }
   }
 }
@@ -101,7 +105,7 @@ fn State.is_open(self, id: Str, now: Moment) -> Bool {
   @tenders.get(id) is some(tender) and tender.is_open(now)
 }
 
-pub fn State.room_taken(self) -> Size { @tenders.sum_by(it => it.room, whole_server) }
+pub fn State.total_footprint(self) -> Size { @tenders.sum_by(it => it.footprints, whole_server) }
 
 pub fn State.remove_tender(edit self, id: Str) {
   // A new table won't compile until it's listed here.

@@ -6,8 +6,8 @@ import server/http { Created, Reply, Request, Response, SignedIn }
 import server/private_rows { Private }
 import server/verbs { Verbs }
 import ./access { Viewer }
+import ./admission
 import ./closing
-import ./room
 import ./state { database, CombinationSize, State, Tender, Terms, Title, Traffic }
 import ./traffic { Mbps, Samples }
 
@@ -63,7 +63,7 @@ data NewTender is Json {
 }
 
 fn create(caller: SignedIn<Text>, request: Request, new: NewTender) -> Response {
-  available = room.for_tenders()
+  memory = admission.read_memory()
   database.write(request, caller, (state, tx) => {
     terms = Terms {
       buyer_name: error.found(tx.members.get(tx.user_id)).name,
@@ -78,11 +78,7 @@ fn create(caller: SignedIn<Text>, request: Request, new: NewTender) -> Response 
       fail error.with_field(error.bad_request("must be in the future"), "closes_at")
     }
 
-    is_full = available is some(bytes) and state.room_taken() + room.needed_for(terms) > bytes
-    if is_full or closing.has_full_line(tx, tx.user_id) {
-      fail error.new(507, "there's no room for another tender", code: "memory")
-    }
-
+    admission.check_new_tender(state, tx, memory, terms)
     id = tx.new_id()
     tender = Tender { buyer: tx.user_id, terms }
     state.tenders.insert(id, tender)

@@ -68,7 +68,8 @@ sealed. The service doesn't hide how busy it is, though, and a long replay may s
 
 A buyer may keep 100 tenders. Each has up to 16 carriers and 8,928 samples (31 days at five minutes)
 of up to 1,000,000,000 Mbps. A tariff has up to 10 tiers, with prices of up to 10,000 and four decimal
-places. A tender at all of those limits, with hard tariffs, was ranked in about 35 seconds.
+places. A tender at all of those limits, with hard tariffs, is ranked in about 35 seconds. The slowest
+that's been found took 83 seconds, before steering had a second search that can nearly double the time.
 
 ## Room
 

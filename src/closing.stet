@@ -18,7 +18,8 @@ Replays is jobs.Queue { name = "replays" }
 pub fn add_work(edit router: http.Router<Text>) {
   router.background(() => jobs.when_due(database, s => s.tenders.times(it => it.closes), close))
 
-  // The hardest tenders take about half a minute, and these limits leave room for a slow machine.
+  // The slowest tender that's been found took 83 seconds before there was a second search, which
+  // can nearly double that. These limits allow for it, and for a slow machine.
   options = jobs.Options {
     max_concurrent: 2,
     max_concurrent_per_owner: 1,
